@@ -1,0 +1,15 @@
+# Notes
+
+## Open questions
+- **Does the off-time apply at start-up?** The spec counts it from the cooler's last stop, which a new controller can't know, and a power cut may have stopped it a moment ago. So start-up counts as a stop.
+- **Is the beer outside its band while the probe gives no usable reading?** The spec doesn't say. It counts as outside, since both relays are off and the brewer would otherwise never get an alarm.
+- **What happens after the last step?** The spec doesn't say. Its end temperature is held, since switching off would let finished beer warm up or freeze.
+
+## Rules that must always hold
+1. The heater and the cooler are never on together.
+2. My compressor never starts until it has been off for the whole minimum off-time.
+3. During a ramp, the setpoint is never beyond the ramp's start or end temperature.
+4. A probe reading outside the sensor's range turns both relays off.
+5. My beer is never heated when it's at or above the setpoint, or cooled when it's at or below it.
+6. I'm told when my beer has stayed outside its band for too long, and not before.
+7. The steps run in order, each for its own duration, and I'm told which one is running.
