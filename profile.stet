@@ -1,0 +1,96 @@
+// Works out which step of a profile is running, and what temperature it asks for.
+import ./units { Span, Tenths }
+
+// `:hold(temperature, duration)` stays at one temperature, and `:ramp(from, to, duration)` moves
+// evenly from one to another.
+pub type Step = hold(Tenths, Span) | ramp(Tenths, Tenths, Span)
+
+pub fn Step.start_temperature(self) -> Tenths {
+  match self {
+    :hold(temperature, _) => temperature
+    :ramp(from, _, _) => from
+  }
+}
+
+pub fn Step.end_temperature(self) -> Tenths {
+  match self {
+    :hold(temperature, _) => temperature
+    :ramp(_, to, _) => to
+  }
+}
+
+pub fn Step.duration(self) -> Span {
+  match self {
+    :hold(_, duration) | :ramp(_, _, duration) => duration
+  }
+}
+
+// What a profile asks for at one time. `step` is an index, or none once the last step has ended.
+pub data Target { step: Size?, setpoint: Tenths }
+
+// Returns the target when `elapsed` has passed since the profile began. A step includes its first
+// instant and not its last. After the last step, its end temperature is held.
+pub fn target_at(steps: [Step], elapsed: Span) -> Target {
+  proved require steps.size > 0
+
+  claim match result.step {
+    some(i) => i < steps.size and micros_of(steps[..i]) <= elapsed.micros() < micros_of(steps[..=i])
+    none => elapsed.micros() >= micros_of(steps)
+  }
+
+  claim if result.step is some(i) {
+    stays_within(steps[i], result.setpoint)
+      and is_on_line(steps[i], elapsed.micros() - micros_of(steps[..i]), result.setpoint)
+  } else {
+    result.setpoint == steps[steps.size - 1].end_temperature()
+  }
+
+  var left: Span = elapsed
+  for index, step in steps {
+    invariant left.micros() == elapsed.micros() - micros_of(steps[..index])
+
+    if left < step.duration() {
+      return Target { step: index, setpoint: setpoint_in(step, left) }
+    }
+
+    left -= step.duration()
+  }
+
+  Target { step: none, setpoint: steps[steps.size - 1].end_temperature() }
+}
+
+fn setpoint_in(step: Step, elapsed: Span) -> Tenths {
+  proved require elapsed < step.duration()
+
+  claim stays_within(step, result)
+  claim is_on_line(step, elapsed.micros(), result)
+
+  match step {
+    :hold(temperature, _) => temperature
+    :ramp(from, to, duration) => {
+      distance = (to - from).abs()
+      moved = distance.mul_div(elapsed.micros(), duration.micros(), :floor) else never
+      if from <= to { from + moved } else { from - moved }
+    }
+  }
+}
+
+// How long these steps take together.
+pub spec fn micros_of(steps: [Step]) -> Int { steps.sum(step => step.duration().micros()) }
+
+// Whether a setpoint lies between a step's start and end temperatures.
+pub spec fn stays_within(step: Step, setpoint: Int) -> Bool {
+  match step {
+    :hold(temperature, _) => setpoint == temperature
+    :ramp(from, to, _) => from <= setpoint <= to or to <= setpoint <= from
+  }
+}
+
+// Whether a setpoint is less than a tenth from the straight line, this far into a step.
+pub spec fn is_on_line(step: Step, micros: Int, setpoint: Int) -> Bool {
+  match step {
+    :hold(temperature, _) => setpoint == temperature
+    :ramp(from, to, duration) =>
+      ((setpoint - from) * duration.micros() - (to - from) * micros).abs() < duration.micros()
+  }
+}
