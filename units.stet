@@ -6,3 +6,6 @@ pub type Tenths = Int where -(1 << 31) <= it < 1 << 31
 
 // A length of time that isn't negative.
 pub type Span = Duration where it >= 0s
+
+// A distance between two temperatures, in tenths of a degree.
+pub type Margin = Int where 0 <= it < 1 << 31
