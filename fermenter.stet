@@ -8,6 +8,7 @@ pub module
 must be proved
 must not panic
 
+import ./compressor { Compressor }
 import ./profile
 import ./thermostat
 import ./units
@@ -21,6 +22,8 @@ pub data Settings {
   // The lowest and highest readings that the probe can really measure.
   sensor_min: Tenths,
   sensor_max: Tenths,
+  // How long the compressor has to stay off after it stops.
+  min_off_time: Span,
   // How far the beer may drift from the setpoint before heating or cooling starts.
   hysteresis: Margin = 3,
 }
@@ -49,6 +52,8 @@ pub data Status {
   // Whether each relay should be on.
   heater: Bool,
   cooler: Bool,
+  // If the beer needs cooling and the compressor can't start yet, the time until it can.
+  cooling_wait: Span?,
   // The reading, or none if it was missing or outside the sensor's range.
   temperature: Tenths?,
   setpoint: Tenths,
@@ -64,21 +69,26 @@ pub type Controller {
   pub readonly elapsed: Span,
   // The latest time that the controller has been given.
   pub readonly time: MonotonicTime,
-  running: thermostat.Demand = :idle,
+  is_heating: Bool = false,
+  compressor: Compressor,
 }
   claim @steps.size > 0
+  claim not (@is_heating and @compressor is :running)
 
-// Starts a profile at `now`, with both relays off.
+// Starts a profile at `now`, with both relays off. That counts as a stop of the compressor, which
+// may have been running until a moment ago, as it would after a power cut.
 pub fn Controller.new(settings: Settings, steps: [Step], now: MonotonicTime) -> Controller
     fails BadProfile {
   claim succeeds == can_follow(settings, steps)
   claim if succeeds { result.settings == settings and result.steps == steps }
   claim if succeeds {
-    result.elapsed == 0s and result.time == now and result.running is :idle
+    result.elapsed == 0s and result.time == now and not result.is_heating
   }
 
+  claim if succeeds { result.compressor == :stopped_at(now) }
+
   check_profile(settings, steps)
-  Controller { settings, steps: copy steps, elapsed: 0s, time: now }
+  Controller { settings, steps: copy steps, elapsed: 0s, time: now, compressor: :stopped_at(now) }
 }
 
 // Runs one tick. `reading` is in tenths of a degree, or none if the probe didn't answer. A time
@@ -94,19 +104,32 @@ pub fn Controller.step(edit self, now: MonotonicTime, reading: Int?) -> Status {
     result.temperature is none and not result.heater and not result.cooler
   }
 
-  // The beer is never driven away from the setpoint, and is driven back when it strays.
-  claim if reading is some(tenths) and result.temperature is not none {
-    result.heater
-        == (tenths < result.setpoint - @settings.hysteresis
-          or (old @running is :heat and tenths < result.setpoint))
-      and result.cooler
-        == (tenths > result.setpoint + @settings.hysteresis
-          or (old @running is :cool and tenths > result.setpoint))
-  }
+  // The cooler never starts within the off-time of its last stop, and each stop is recorded.
+  claim if result.cooler { has_rested(old @compressor, @time, @settings.min_off_time) }
+  claim @compressor
+    == if result.cooler {
+      :running
+    } else if old @compressor is :running {
+      :stopped_at(@time)
+    } else {
+      old @compressor
+    }
 
+  // The beer is never driven away from the setpoint.
   claim if result.heater { reading is some(tenths) and tenths < result.setpoint }
   claim if result.cooler { reading is some(tenths) and tenths > result.setpoint }
-  claim result.heater == (@running is :heat) and result.cooler == (@running is :cool)
+
+  // It's driven back when it strays, and only the off-time can delay that.
+  spec needs_heat = result.temperature is some(tenths)
+    and result.setpoint - tenths > if old @is_heating { 0 } else { old @settings.hysteresis }
+  spec needs_cooling = result.temperature is some(tenths)
+    and tenths - result.setpoint
+      > if old @compressor is :running { 0 } else { old @settings.hysteresis }
+
+  claim result.heater == needs_heat and @is_heating == result.heater
+  claim result.cooler
+    == (needs_cooling and has_rested(old @compressor, @time, @settings.min_off_time))
+  claim (result.cooling_wait is not none) == (needs_cooling and not result.cooler)
 
   // The step and the setpoint are the profile's for this time.
   claim @time == max(now, old @time) and @elapsed == old @elapsed + (@time - old @time)
@@ -126,19 +149,28 @@ pub fn Controller.step(edit self, now: MonotonicTime, reading: Int?) -> Status {
 
   target = profile.target_at(@steps, @elapsed)
   temperature = usable_temperature(@settings, reading)
-  @running = match temperature {
-    some(tenths) => thermostat.demand(tenths, target.setpoint, @settings.hysteresis, @running)
+  demand: thermostat.Demand = match temperature {
+    some(tenths) => thermostat.demand(tenths, target.setpoint, @settings.hysteresis, @running())
     none => :idle
   }
 
+  @is_heating = demand is :heat
+  @compressor.switch(demand is :cool, @time, @settings.min_off_time)
+  wait = @compressor.wait_left(@time, @settings.min_off_time)
+
   Status {
-    heater: @running is :heat,
-    cooler: @running is :cool,
+    heater: @is_heating,
+    cooler: @compressor is :running,
+    cooling_wait: if demand is :cool and wait > 0s { wait } else { none },
     temperature,
     setpoint: target.setpoint,
     step: target.step,
     elapsed: @elapsed,
   }
+}
+
+fn Controller.running(self) -> thermostat.Demand {
+  if @is_heating { :heat } else if @compressor is :running { :cool } else { :idle }
 }
 
 fn usable_temperature(settings: Settings, reading: Int?) -> Tenths? {
@@ -161,5 +193,12 @@ spec fn can_follow(settings: Settings, steps: [Step]) -> Bool {
   steps.size > 0 and every step in steps {
     settings.sensor_min <= step.start_temperature() <= settings.sensor_max
       and settings.sensor_min <= step.end_temperature() <= settings.sensor_max
+  }
+}
+
+spec fn has_rested(before: Compressor, now: MonotonicTime, min_off_time: Span) -> Bool {
+  match before {
+    :running => true
+    :stopped_at(stop) => now - stop >= min_off_time
   }
 }

@@ -1,4 +1,4 @@
-const settings = Settings { sensor_min: -550, sensor_max: 1250 }
+const settings = Settings { sensor_min: -550, sensor_max: 1250, min_off_time: 3m }
 
 // The time this long after the controllers in these tests start.
 fn at(offset: Duration) -> MonotonicTime { MonotonicTime.distant_past() + 24h + offset }
@@ -37,7 +37,7 @@ test "a missing or impossible reading turns off whichever relay was on" {
 
 test "the ends of the sensor's range are usable readings" {
   var controller = holding_at_180()
-  expect relays_for(edit controller, [-550, 1250]) == "HC"
+  expect relays_for(edit controller, [-550, 180, 1250]) == "H.C"
 }
 
 test "the status follows the profile" {
@@ -62,4 +62,37 @@ test "a profile is refused if it's empty, or the probe couldn't follow it" {
   bad: Step = each(:hold(1251, 1h), :ramp(-551, 0, 1h), :ramp(0, 1251, 1h))
   expect Controller.new(settings, [:hold(180, 1h), bad], at(0s)) fails :outside_sensor_range(1)
   expect Controller.new(settings, [:ramp(-550, 1250, 1h)], at(0s)) succeeds
+}
+
+test "a call for cooling waits out the off-time, to the microsecond" {
+  var controller = holding_at_180()
+  expect controller.step(at(10m), 200).cooler
+  expect controller.step(at(20m), 180).cooling_wait is none
+  expect controller.step(at(21m), 200).cooling_wait == 2m
+  almost = controller.step(at(23m - 1us), 200)
+  expect not almost.cooler and almost.cooling_wait == 1us
+  ready = controller.step(at(23m), 200)
+  expect ready.cooler and ready.cooling_wait is none
+}
+
+test "start-up counts as a stop" {
+  var controller = holding_at_180()
+  expect relays_for(edit controller, [200, 200, 200]) == "..C"
+}
+
+test "a stop for a bad reading starts the off-time too" {
+  var controller = holding_at_180()
+  expect relays_for(edit controller, [200, 200, 200, 9999, 200, 200, 200]) == "..C...C"
+}
+
+test "heating doesn't wait for the compressor, or lengthen its wait" {
+  var controller = holding_at_180()
+  expect relays_for(edit controller, [200, 200, 200, 100, 100, 100, 200]) == "..CHHHC"
+}
+
+test "a stop that's given an earlier time doesn't shorten the off-time" {
+  var controller = holding_at_180()
+  expect controller.step(at(1h), 200).cooler
+  expect not controller.step(at(0s), 180).cooler
+  expect controller.step(at(1h + 1m), 200).cooling_wait == 2m
 }
