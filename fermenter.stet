@@ -8,6 +8,7 @@ pub module
 must be proved
 must not panic
 
+import ./band
 import ./compressor { Compressor }
 import ./profile
 import ./thermostat
@@ -17,6 +18,7 @@ pub type Tenths = units.Tenths
 pub type Margin = units.Margin
 pub type Span = units.Span
 pub type Step = profile.Step
+pub type Alarm = band.Alarm
 
 pub data Settings {
   // The lowest and highest readings that the probe can really measure.
@@ -26,6 +28,10 @@ pub data Settings {
   min_off_time: Span,
   // How far the beer may drift from the setpoint before heating or cooling starts.
   hysteresis: Margin = 3,
+  // The alarm is raised once the beer has been more than `band` from the setpoint for
+  // `alarm_after`.
+  band: Margin = 10,
+  alarm_after: Span = 30m,
 }
 
 pub fn Settings.is_in_sensor_range(self, tenths: Int) -> Bool {
@@ -61,6 +67,8 @@ pub data Status {
   step: Size?,
   // How far into the profile this tick is.
   elapsed: Span,
+  // What's wrong now, if the beer has been outside its band for too long.
+  alarm: Alarm?,
 }
 
 pub type Controller {
@@ -71,6 +79,8 @@ pub type Controller {
   pub readonly time: MonotonicTime,
   is_heating: Bool = false,
   compressor: Compressor,
+  // The first of the latest ticks that have all found the beer outside its band.
+  outside_since: MonotonicTime? = none,
 }
   claim @steps.size > 0
   claim not (@is_heating and @compressor is :running)
@@ -85,7 +95,9 @@ pub fn Controller.new(settings: Settings, steps: [Step], now: MonotonicTime) -> 
     result.elapsed == 0s and result.time == now and not result.is_heating
   }
 
-  claim if succeeds { result.compressor == :stopped_at(now) }
+  claim if succeeds {
+    result.compressor == :stopped_at(now) and result.outside_since is none
+  }
 
   check_profile(settings, steps)
   Controller { settings, steps: copy steps, elapsed: 0s, time: now, compressor: :stopped_at(now) }
@@ -131,6 +143,16 @@ pub fn Controller.step(edit self, now: MonotonicTime, reading: Int?) -> Status {
     == (needs_cooling and has_rested(old @compressor, @time, @settings.min_off_time))
   claim (result.cooling_wait is not none) == (needs_cooling and not result.cooler)
 
+  // The alarm is on just when the beer has been outside its band for long enough.
+  spec outside = band.excursion(result.temperature, result.setpoint, old @settings.band)
+
+  claim @outside_since == if outside is none { none } else { some((old @outside_since) else @time) }
+  claim if @outside_since is some(since) and @time - since >= @settings.alarm_after {
+    result.alarm == outside
+  } else {
+    result.alarm is none
+  }
+
   // The step and the setpoint are the profile's for this time.
   claim @time == max(now, old @time) and @elapsed == old @elapsed + (@time - old @time)
   claim result.elapsed == @elapsed
@@ -157,6 +179,7 @@ pub fn Controller.step(edit self, now: MonotonicTime, reading: Int?) -> Status {
   @is_heating = demand is :heat
   @compressor.switch(demand is :cool, @time, @settings.min_off_time)
   wait = @compressor.wait_left(@time, @settings.min_off_time)
+  alarm = @watch_band(temperature, target.setpoint)
 
   Status {
     heater: @is_heating,
@@ -166,11 +189,23 @@ pub fn Controller.step(edit self, now: MonotonicTime, reading: Int?) -> Status {
     setpoint: target.setpoint,
     step: target.step,
     elapsed: @elapsed,
+    alarm,
   }
 }
 
 fn Controller.running(self) -> thermostat.Demand {
   if @is_heating { :heat } else if @compressor is :running { :cool } else { :idle }
+}
+
+fn Controller.watch_band(edit self, temperature: Tenths?, setpoint: Tenths) -> Alarm? {
+  excursion = band.excursion(temperature, setpoint, @settings.band) else {
+    @outside_since = none
+    return none
+  }
+
+  since = @outside_since else @time
+  @outside_since = since
+  if @time - since >= @settings.alarm_after { excursion } else { none }
 }
 
 fn usable_temperature(settings: Settings, reading: Int?) -> Tenths? {

@@ -96,3 +96,37 @@ test "a stop that's given an earlier time doesn't shorten the off-time" {
   expect not controller.step(at(0s), 180).cooler
   expect controller.step(at(1h + 1m), 200).cooling_wait == 2m
 }
+
+test "the alarm comes after a whole delay outside the band, and clears on the way back in" {
+  (reading, alarm) = each((191, Alarm.too_warm), (169, Alarm.too_cold), (9999, Alarm.no_reading))
+  var controller = holding_at_180()
+  expect controller.step(at(1h), reading).alarm is none
+  expect controller.step(at(90m - 1us), reading).alarm is none
+  expect controller.step(at(90m), reading).alarm == alarm
+  expect controller.step(at(9h), reading).alarm == alarm
+  expect controller.step(at(10h), 180).alarm is none
+}
+
+test "a reading at the edge of the band starts the delay again" {
+  var controller = holding_at_180()
+  expect controller.step(at(0m), 200).alarm is none
+  expect controller.step(at(29m), each(170, 190)).alarm is none
+  expect controller.step(at(30m), 200).alarm is none
+  expect controller.step(at(59m), 200).alarm is none
+  expect controller.step(at(60m), 200).alarm == :too_warm
+}
+
+test "a probe that comes and goes can't put the alarm off" {
+  var controller = holding_at_180()
+  expect controller.step(at(0m), 200).alarm is none
+  expect controller.step(at(15m), none).alarm is none
+  expect controller.step(at(30m), 200).alarm == :too_warm
+  expect controller.step(at(31m), none).alarm == :no_reading
+}
+
+test "the band moves with a ramp" {
+  var controller = Controller.new(settings, [:ramp(180, 220, 40h)], at(0s))
+  expect controller.step(at(10h), 180).alarm is none
+  expect controller.step(at(11h), 180).alarm is none
+  expect controller.step(at(12h), 180).alarm == :too_cold
+}

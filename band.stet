@@ -1,0 +1,20 @@
+// Watches for beer that stays too far from its setpoint.
+import ./units { Margin, Tenths }
+
+// Beer that can't be measured isn't being controlled either, so it counts as outside the band.
+pub type Alarm = too_warm | too_cold | no_reading
+
+// Returns how the beer is outside the band, or none if it's inside. The edges are inside.
+pub fn excursion(temperature: Tenths?, setpoint: Tenths, band: Margin) -> Alarm? {
+  claim match result {
+    none => temperature is some(tenths) and (tenths - setpoint).abs() <= band
+    some(:too_warm) => temperature is some(tenths) and tenths - setpoint > band
+    some(:too_cold) => temperature is some(tenths) and setpoint - tenths > band
+    some(:no_reading) => temperature is none
+  }
+
+  tenths = temperature else return :no_reading
+  if tenths > setpoint + band { return :too_warm }
+  if tenths < setpoint - band { return :too_cold }
+  none
+}
