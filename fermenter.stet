@@ -71,7 +71,8 @@ pub data Status {
   alarm: Alarm?,
 }
 
-pub type Controller {
+// It's unique because a copy wouldn't know about the stops that the original went on to make.
+pub unique type Controller {
   pub readonly settings: Settings,
   pub readonly steps: List<Step>,
   pub readonly elapsed: Span,
@@ -86,13 +87,18 @@ pub type Controller {
   claim not (@is_heating and @compressor is :running)
 
 // Starts a profile at `now`, with both relays off. That counts as a stop of the compressor, which
-// may have been running until a moment ago, as it would after a power cut.
-pub fn Controller.new(settings: Settings, steps: [Step], now: MonotonicTime) -> Controller
-    fails BadProfile {
+// may have been running until a moment ago, as it would after a power cut. To carry on partway
+// through the profile, pass `elapsed`.
+pub fn Controller.new(
+  settings: Settings,
+  steps: [Step],
+  now: MonotonicTime,
+  elapsed: Span = 0s,
+) -> Controller fails BadProfile {
   claim succeeds == can_follow(settings, steps)
   claim if succeeds { result.settings == settings and result.steps == steps }
   claim if succeeds {
-    result.elapsed == 0s and result.time == now and not result.is_heating
+    result.elapsed == elapsed and result.time == now and not result.is_heating
   }
 
   claim if succeeds {
@@ -100,7 +106,26 @@ pub fn Controller.new(settings: Settings, steps: [Step], now: MonotonicTime) -> 
   }
 
   check_profile(settings, steps)
-  Controller { settings, steps: copy steps, elapsed: 0s, time: now, compressor: :stopped_at(now) }
+  Controller { settings, steps: copy steps, elapsed, time: now, compressor: :stopped_at(now) }
+}
+
+// Replaces the profile with one that's `elapsed` in at `now`. The relays stay as they are until the
+// next tick, and the compressor's off-time and the alarm's delay keep running.
+pub fn Controller.load(edit self, steps: [Step], now: MonotonicTime, elapsed: Span = 0s)
+    fails BadProfile {
+  claim succeeds == can_follow(@settings, steps)
+  claim if succeeds {
+    @steps == steps and @elapsed == elapsed and @time == max(now, old @time)
+  } else {
+    identical(self, old self)
+  }
+
+  claim identical(self, Controller { ..old self, steps: @steps, elapsed: @elapsed, time: @time })
+
+  check_profile(@settings, steps)
+  @steps = copy steps
+  @elapsed = elapsed
+  @time = max(now, @time)
 }
 
 // Runs one tick. `reading` is in tenths of a degree, or none if the probe didn't answer. A time

@@ -130,3 +130,28 @@ test "the band moves with a ramp" {
   expect controller.step(at(11h), 180).alarm is none
   expect controller.step(at(12h), 180).alarm == :too_cold
 }
+
+test "a profile can be taken up partway through" {
+  var controller = Controller.new(settings, [:ramp(180, 220, 40h)], at(0s), elapsed: 10h)
+  expect controller.step(at(1h), 180).setpoint == 191
+  controller.load([:hold(200, 1h), :ramp(200, 100, 10h)], at(2h), elapsed: 5h)
+  status = controller.step(at(3h), 180)
+  expect status.step == 1 and status.setpoint == 150 and status.elapsed == 6h
+}
+
+test "loading a profile keeps the off-time and the alarm's delay" {
+  var controller = holding_at_180()
+  expect controller.step(at(1h), 200).cooler
+  expect not controller.step(at(89m), none).cooler
+  controller.load([:hold(20, 1h)], at(89m))
+  status = controller.step(at(90m), 200)
+  expect status.elapsed == 1m and status.cooling_wait == 2m and status.alarm == :too_warm
+}
+
+test "a profile that's refused leaves the old one running" {
+  var controller = holding_at_180()
+  expect controller.load([], at(1h)) fails :no_steps
+  expect controller.load([:hold(9999, 1h)], at(1h)) fails :outside_sensor_range(0)
+  status = controller.step(at(2h), 180)
+  expect status.setpoint == 180 and status.elapsed == 2h
+}
