@@ -79,7 +79,7 @@ pub unique type Controller {
   // The latest time that the controller has been given.
   pub readonly time: MonotonicTime,
   is_heating: Bool = false,
-  compressor: Compressor,
+  internal readonly compressor: Compressor,
   // The first of the latest ticks that have all found the beer outside its band.
   outside_since: MonotonicTime? = none,
 }
