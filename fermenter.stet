@@ -1,7 +1,7 @@
 // Takes a fermenter through a temperature profile, by switching a heater and a cooler.
 //
 // A Controller only computes. Give it the time and a probe reading at each tick, and it says how
-// the relays should be set.
+// the relays should be set. A Rig, in rig.stet, also reads the probe and sets the relays.
 
 pub module
 
@@ -13,6 +13,8 @@ import ./compressor { Compressor }
 import ./profile
 import ./thermostat
 import ./units
+
+part rig
 
 pub type Tenths = units.Tenths
 pub type Margin = units.Margin
@@ -209,7 +211,7 @@ pub fn Controller.step(edit self, now: MonotonicTime, reading: Int?) -> Status {
   Status {
     heater: @is_heating,
     cooler: @compressor is :running,
-    cooling_wait: if demand is :cool and wait > 0s { wait } else { none },
+    cooling_wait: if demand is :cool and @compressor is not :running { wait } else { none },
     temperature,
     setpoint: target.setpoint,
     step: target.step,
@@ -259,6 +261,7 @@ spec fn can_follow(settings: Settings, steps: [Step]) -> Bool {
 spec fn has_rested(before: Compressor, now: MonotonicTime, min_off_time: Span) -> Bool {
   match before {
     :running => true
+    :stopping => false
     :stopped_at(stop) => now - stop >= min_off_time
   }
 }

@@ -26,6 +26,7 @@ pub fn run(
       if is_stop(outputs, stop) {
         match controller.compressor {
           :running => controller.time - outputs[stop].time >= settings.min_off_time
+          :stopping => true
           :stopped_at(latest) => outputs[stop].time <= latest
         }
       }

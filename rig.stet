@@ -1,0 +1,136 @@
+// Runs a Controller against a real probe and relay board.
+part of fermenter
+
+// How long the probe or the board gets to answer. A device that hangs would otherwise hold up the
+// tick, and leave a relay on. It's several times the 750 ms that a DS18B20 probe takes.
+pub const device_timeout = 5s
+
+pub type Relay = heater | cooler
+
+pub port Probe {
+  read() within device_timeout -> tenths(Int) | failed
+}
+
+// A provider returns `:done` only once the relay is in the state that was asked for.
+pub port Relays {
+  set(relay: Relay, is_on: Bool) within device_timeout -> done | failed
+}
+
+// The board didn't confirm a command. Both relays were then told to switch off, and this says
+// whether it confirmed that.
+pub type RelayFault = both_off | may_be_on
+
+RelayFault is Shown {
+  fn text(self) -> Text {
+    match self {
+      :both_off => "the relay board missed a command, and both relays are now off"
+      :may_be_on => "the relay board isn't answering, and a relay may still be on"
+    }
+  }
+}
+
+pub unique type Rig { controller: Controller }
+
+// Starts a profile now, or `elapsed` into it. The relays aren't touched until the first tick, and
+// an earlier program may have left one on, so the off-time counts from then.
+pub fn Rig.new(settings: Settings, steps: [Step], elapsed: Span = 0s) -> Rig fails BadProfile
+    uses Clock {
+  claim if succeeds { result.controller.compressor is :stopping }
+
+  var controller = Controller.new(settings, steps, Clock.monotonic(), elapsed)
+  controller.compressor = :stopping
+  Rig { controller }
+}
+
+// Replaces the profile, as `Controller.load` does.
+pub fn Rig.load(edit self, steps: [Step], elapsed: Span = 0s) fails BadProfile uses Clock {
+  claim @controller.compressor == old @controller.compressor
+
+  @controller.load(steps, Clock.monotonic(), elapsed)
+}
+
+// Reads the probe, runs one step and sets both relays. It's safe to go on ticking after a failure.
+pub fn Rig.tick(edit self) -> Status fails RelayFault uses Probe, Relays, Clock {
+  // A relay is only switched on right after the board has confirmed that the other is off.
+  claim before Relays.set(relay, is_on) {
+    if is_on {
+      last Relays.set(other, was_on) returned :done and other != relay and not was_on
+    }
+  }
+
+  // Nothing is switched on without a reading in the sensor's range.
+  claim before Relays.set(_, is_on) {
+    if is_on {
+      last Probe.read returned :tenths(tenths)
+        and old @controller.settings.sensor_min <= tenths <= old @controller.settings.sensor_max
+    }
+  }
+
+  // The cooler is only switched on if it's running already, or has rested since a confirmed stop.
+  claim before Relays.set(relay, is_on) {
+    if relay is :cooler and is_on {
+      last Clock.monotonic returned now
+        and has_rested(
+          old @controller.compressor,
+          max(now, old @controller.time),
+          old @controller.settings.min_off_time,
+        )
+    }
+  }
+
+  // The status is what the board confirmed.
+  claim if succeeds {
+    Relays.set(:heater, result.heater) returned :done
+      and Relays.set(:cooler, result.cooler) returned :done
+  }
+
+  reading = if Probe.read() is :tenths(tenths) { some(tenths) } else { none }
+  was_running = @controller.compressor is :running
+  status = @controller.step(Clock.monotonic(), reading)
+  if was_running and not status.cooler { @controller.compressor = :stopping }
+
+  is_confirmed = if status.heater {
+    @stop_cooler() and set_relay(:heater, true)
+  } else if status.cooler {
+    set_relay(:heater, false) and set_relay(:cooler, true)
+  } else {
+    set_relay(:heater, false) and @stop_cooler()
+  }
+
+  if is_confirmed { return status }
+  @switch_off()
+  fail :both_off
+}
+
+// Switches both relays off, until the next tick. Call it before the program ends. It works in a
+// task that has been canceled, as by Ctrl-C.
+pub fn Rig.switch_off(edit self) fails RelayFault uses Relays, Clock {
+  claim Relays.set(:heater, false) called and Relays.set(:cooler, false) called
+  claim before Relays.set(_, is_on) { not is_on }
+  claim succeeds
+    == (Relays.set(:heater, false) returned :done and Relays.set(:cooler, false) returned :done)
+
+  @controller.is_heating = false
+  is_heater_off = as_cleanup(() => set_relay(:heater, false))
+  is_cooler_off = as_cleanup(() => @stop_cooler())
+  if not (is_heater_off and is_cooler_off) { fail :may_be_on }
+}
+
+// The compressor may run until the board answers, so its off-time is counted from then.
+fn Rig.stop_cooler(edit self) -> Bool {
+  claim before Clock.monotonic { Relays.set(:cooler, false) returned :done }
+  claim if old @controller.compressor is :stopped_at(_) {
+    @controller.compressor == old @controller.compressor
+  } else if result {
+    last Clock.monotonic returned now and @controller.compressor == :stopped_at(now)
+  } else {
+    @controller.compressor is :stopping
+  }
+
+  if @controller.compressor is :running { @controller.compressor = :stopping }
+  if not set_relay(:cooler, false) { return false }
+  if @controller.compressor is :stopping { @controller.compressor = :stopped_at(Clock.monotonic()) }
+  true
+}
+
+fn set_relay(relay: Relay, is_on: Bool) -> Bool { Relays.set(relay, is_on) is :done }

@@ -1,0 +1,111 @@
+import fermenter { Rig, Probe, Relays, Settings }
+import tasks
+
+with fermenter
+
+const settings = Settings { sensor_min: -550, sensor_max: 1250, min_off_time: 3m }
+
+fn holding_at_180() -> Rig { Rig.new(settings, [:hold(180, 100h)]) }
+
+fn wait(time: Duration) { expect tasks.sleep(time) is :woke }
+
+// The fake's beer starts at 200, so this rig is cooling it.
+fn cooling_rig() -> Rig {
+  var rig = holding_at_180()
+  expect not rig.tick().cooler
+  wait(3m)
+  expect rig.tick().cooler and Relays.cooler
+  rig
+}
+
+test "the fake's beer warms and cools at its rates, however often it's read" {
+  Probe.drift_rate = 2
+  expect Relays.set(:heater, true) is :done
+  for _ in 0..60 {
+    wait(1m)
+    _ = Probe.read()
+  }
+
+  expect Probe.temperature == 222
+  expect Relays.set(:heater, false) is :done and Relays.set(:cooler, true) is :done
+  wait(2h + 1m)
+  expect Probe.read() == :tenths(186)
+}
+
+test "the cooler goes off before the heater goes on" {
+  var rig = cooling_rig()
+  Probe.temperature = 100
+  expect rig.tick().heater
+  expect Relays.switches.map(switch => (switch.relay, switch.is_on))
+    == [(:cooler, true), (:cooler, false), (:heater, true)]
+}
+
+test "a probe that's silent, late or out of range switches the cooler off" {
+  var rig = cooling_rig()
+  Probe.read.answer_next(
+    each(:failed, :timed_out, :malformed, :cut_short(:tenths(200)), :tenths(-1270))
+  )
+  expect rig.tick().temperature is none and not Relays.cooler and not Relays.heater
+}
+
+test "a cooler that an earlier program left on is stopped, and then rested" {
+  Relays.cooler = true
+  var rig = holding_at_180()
+  wait(10m)
+  expect rig.tick().cooling_wait == 3m and not Relays.cooler
+}
+
+test "a stuck cooler keeps the heater off, and its off-time counts from when it's freed" {
+  var rig = cooling_rig()
+  Relays.stuck = :cooler
+  Probe.temperature = 100
+  expect rig.tick() fails :may_be_on
+  expect Relays.cooler and not Relays.heater
+
+  wait(10m)
+  Relays.stuck = none
+  Probe.temperature = 300
+  expect not rig.tick().cooler and not Relays.cooler
+  wait(2m + 59s)
+  expect not rig.tick().cooler
+  wait(1s)
+  expect rig.tick().cooler
+}
+
+test "a stuck heater doesn't keep the cooler from being switched off" {
+  var rig = cooling_rig()
+  Relays.stuck = :heater
+  expect rig.tick() fails :may_be_on
+  expect not Relays.cooler
+}
+
+test "one missed command switches both relays off, and the rig carries on" {
+  var rig = cooling_rig()
+  Relays.set.answer_next(each(:failed, :timed_out))
+  expect rig.tick() fails :both_off
+  expect not Relays.cooler and not rig.tick().cooler
+  wait(3m)
+  expect rig.tick().cooler
+}
+
+test "switching off and loading a profile don't skip the off-time" {
+  var rig = cooling_rig()
+  rig.switch_off()
+  expect not Relays.cooler
+  rig.load([:hold(20, 2h)], elapsed: 1h)
+  status = rig.tick()
+  expect status.setpoint == 20 and status.elapsed >= 1h and not status.cooler
+}
+
+test "a canceled task can still switch off" {
+  var rig = cooling_rig()
+  _ = tasks.race(
+    () => {
+      expect tasks.sleep(1h) is :canceled
+      rig.switch_off()
+    },
+    () => tasks.sleep(1s),
+  )
+
+  expect not Relays.cooler
+}
