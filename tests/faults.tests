@@ -1,0 +1,88 @@
+// Runs a rig against a slow and unreliable board, and judges it by what the relays really did.
+import fermenter { Probe, Relay, Relays, Rig, Settings }
+import tasks
+
+with fermenter
+
+const settings = Settings { sensor_min: -550, sensor_max: 1250, min_off_time: 10s }
+
+type Outcome = prompt | slow | too_slow | lost | unconfirmed
+type Seconds = Int where 0 <= it <= 12
+type Action = cold | right | warm | very_warm | unplugged | switch_off | reload
+
+// Gives each command the next of its outcomes, and works properly once those have run out.
+type UnreliableBoard { outcomes: List<Outcome> }
+
+UnreliableBoard is Relays {
+  fn set(edit self, relay: Relay, is_on: Bool) -> Relays.set {
+    match @outcomes.pop() else Outcome.prompt {
+      :prompt => Relays.set(relay, is_on)
+      :slow => {
+        _ = tasks.sleep(4s)
+        Relays.set(relay, is_on)
+      }
+      :too_slow => {
+        answer = Relays.set(relay, is_on)
+        _ = tasks.sleep(1m)
+        answer
+      }
+      :lost => :failed
+      :unconfirmed => {
+        _ = Relays.set(relay, is_on)
+        :failed
+      }
+    }
+  }
+}
+
+fn act(edit rig: Rig, action: Action) {
+  Probe.probe = match action {
+    :cold => :reads(100)
+    :right => :reads(180)
+    :warm => :reads(184)
+    :very_warm => :reads(300)
+    :unplugged => :reads(-1270)
+    :switch_off => return rig.switch_off()
+    :reload => return rig.load([:hold(180, 1h)])
+  }
+
+  status = rig.tick()
+
+  // The fake is reached through Probe, since Relays may be the UnreliableBoard.
+  expect status.heater == Probe.heater and status.cooler == Probe.cooler
+}
+
+test "no fault of the board gets both relays on, or restarts the compressor early" (
+  actions: List<(Seconds, Action)>,
+  outcomes: List<Outcome>,
+) {
+  var rig = Rig.new(settings, [:hold(180, 1h)])
+  var last_stop = Clock.monotonic()
+
+  // Faults begin with the cooler running, since few runs would get that far otherwise.
+  act(edit rig, :warm)
+  _ = tasks.sleep(10s)
+  act(edit rig, :warm)
+  expect Relays.cooler
+
+  with Relays = (UnreliableBoard { outcomes }) {
+    for (seconds, action) in actions {
+      _ = tasks.sleep(seconds * 1s)
+      act(edit rig, action) catch _ {}
+    }
+  }
+
+  // Once the board works again, so does the rig.
+  act(edit rig, :warm)
+  _ = tasks.sleep(10s)
+  act(edit rig, :warm)
+  expect Relays.cooler
+
+  var relays_on = 0
+  for switch in Relays.switches {
+    relays_on += if switch.is_on { 1 } else { -1 }
+    expect relays_on <= 1
+    if switch.relay is :heater { continue }
+    if switch.is_on { expect switch.time - last_stop >= 10s } else { last_stop = switch.time }
+  }
+}
