@@ -76,7 +76,12 @@ fn setpoint_in(step: Step, elapsed: Span) -> Tenths {
 }
 
 // How long these steps take together.
-pub spec fn micros_of(steps: [Step]) -> Int { steps.sum(step => step.duration().micros()) }
+pub spec fn micros_of(steps: [Step]) -> Int {
+  steps.sum(step => match step {
+    :hold(_, duration) => duration.micros()
+    :ramp(_, _, duration) => duration.micros()
+  })
+}
 
 // Whether a setpoint lies between a step's start and end temperatures.
 pub spec fn stays_within(step: Step, setpoint: Int) -> Bool {

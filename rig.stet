@@ -36,6 +36,9 @@ pub unique type Rig { controller: Controller }
 pub fn Rig.new(settings: Settings, steps: [Step], elapsed: Span = 0s) -> Rig fails BadProfile
     uses Clock {
   claim if succeeds { result.controller.compressor is :stopping }
+  claim if succeeds {
+    result.controller.settings == settings and result.controller.steps == steps
+  }
 
   var controller = Controller.new(settings, steps, Clock.monotonic(), elapsed)
   controller.compressor = :stopping
@@ -45,6 +48,7 @@ pub fn Rig.new(settings: Settings, steps: [Step], elapsed: Span = 0s) -> Rig fai
 // Replaces the profile, as `Controller.load` does.
 pub fn Rig.load(edit self, steps: [Step], elapsed: Span = 0s) fails BadProfile uses Clock {
   claim @controller.compressor == old @controller.compressor
+  claim @controller.settings == old @controller.settings
 
   @controller.load(steps, Clock.monotonic(), elapsed)
 }
@@ -84,6 +88,8 @@ pub fn Rig.tick(edit self) -> Status fails RelayFault uses Probe, Relays, Clock 
       and Relays.set(:cooler, result.cooler) returned :done
   }
 
+  claim @controller.settings == old @controller.settings
+
   reading = if Probe.read() is :tenths(tenths) { some(tenths) } else { none }
   was_running = @controller.compressor is :running
   status = @controller.step(Clock.monotonic(), reading)
@@ -109,6 +115,7 @@ pub fn Rig.switch_off(edit self) fails RelayFault uses Relays, Clock {
   claim before Relays.set(_, is_on) { not is_on }
   claim succeeds
     == (Relays.set(:heater, false) returned :done and Relays.set(:cooler, false) returned :done)
+  claim @controller.settings == old @controller.settings
 
   @controller.is_heating = false
   is_heater_off = as_cleanup(() => set_relay(:heater, false))
