@@ -13,3 +13,14 @@
 5. My beer is never heated when it's at or above the setpoint, or cooled when it's at or below it.
 6. I'm told when my beer has stayed outside its band for too long, and not before.
 7. The steps run in order, each for its own duration, and I'm told which one is running.
+
+## Other rules
+- A step includes its first instant and not its last, so one that takes no time is passed over.
+- A ramp starts from its own first temperature, wherever the step before it ended. Its setpoint is rounded toward that temperature.
+- A time that's earlier than one already given counts as that one.
+- Steps go by time alone. The profile doesn't pause for an alarm, a bad reading or beer that lags behind.
+- Heating never waits for the compressor, and may start at the tick when cooling stops.
+- The band's edges are inside it. One reading inside clears the alarm and restarts its delay.
+- A Rig's off-time first counts from its first confirmed command to stop the cooler, in case an earlier program left it on.
+- A Rig sends both relays their state at every tick, even if nothing has changed.
+- A profile that's refused leaves the old one running.
