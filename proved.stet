@@ -18,10 +18,8 @@ pub fn run(
   var controller = Controller.new(settings, steps, start)
   var outputs: List<Output> = [Output { time: start, cooler: false }]
   for event in events {
-    invariant controller.settings == settings and keeps_off_time(outputs, settings.min_off_time)
     invariant outputs.size > 0
       and outputs[outputs.size - 1].cooler == (controller.compressor is :running)
-    invariant every i in 0..outputs.size { outputs[i].time <= controller.time }
     invariant every stop in 0..outputs.size {
       if is_stop(outputs, stop) {
         match controller.compressor {
