@@ -47,6 +47,11 @@ pub fn Rig.new(settings: Settings, steps: [Step], elapsed: Span = 0s) -> Rig fai
 
 // Replaces the profile, as `Controller.load` does.
 pub fn Rig.load(edit self, steps: [Step], elapsed: Span = 0s) fails BadProfile uses Clock {
+  claim succeeds == can_follow(@controller.settings, steps)
+  claim if succeeds {
+    @controller.steps == steps and @controller.elapsed == elapsed
+  }
+
   claim @controller.compressor == old @controller.compressor
   claim @controller.settings == old @controller.settings
 
