@@ -29,7 +29,11 @@ RelayFault is Shown {
   }
 }
 
-pub unique type Rig { controller: Controller }
+pub unique type Rig {
+  controller: Controller,
+  // The relay that was last told to switch on. The board had confirmed that the other was off.
+  last_on: Relay = :heater,
+}
 
 // Starts a profile now, or `elapsed` into it. The relays aren't touched until the first tick, and
 // an earlier program may have left one on, so the off-time counts from then.
@@ -101,9 +105,9 @@ pub fn Rig.tick(edit self) -> Status fails RelayFault uses Probe, Relays, Clock 
   if was_running and not status.cooler { @controller.compressor = :stopping }
 
   is_confirmed = if status.heater {
-    @stop_cooler() and set_relay(:heater, true)
+    @stop_cooler() and @switch_on(:heater)
   } else if status.cooler {
-    set_relay(:heater, false) and set_relay(:cooler, true)
+    set_relay(:heater, false) and @switch_on(:cooler)
   } else {
     set_relay(:heater, false) and @stop_cooler()
   }
@@ -113,8 +117,8 @@ pub fn Rig.tick(edit self) -> Status fails RelayFault uses Probe, Relays, Clock 
   fail :both_off
 }
 
-// Switches both relays off, until the next tick. Call it before the program ends. It works in a
-// task that has been canceled, as by Ctrl-C.
+// Switches both relays off, until the next tick. Call it before the program ends. In a task that
+// has been canceled, as by Ctrl-C, it works until 5 seconds after the cancel.
 pub fn Rig.switch_off(edit self) fails RelayFault uses Relays, Clock {
   claim Relays.set(:heater, false) called and Relays.set(:cooler, false) called
   claim before Relays.set(_, is_on) { not is_on }
@@ -123,9 +127,22 @@ pub fn Rig.switch_off(edit self) fails RelayFault uses Relays, Clock {
   claim @controller.settings == old @controller.settings
 
   @controller.is_heating = false
-  is_heater_off = as_cleanup(() => set_relay(:heater, false))
-  is_cooler_off = as_cleanup(() => @stop_cooler())
-  if not (is_heater_off and is_cooler_off) { fail :may_be_on }
+
+  // After a cancel, one command that hangs uses up the time for both. So the relay that may be on
+  // goes first.
+  first = @last_on
+  is_first_off = as_cleanup(() => @stop(first))
+  is_second_off = as_cleanup(() => @stop(if first is :heater { :cooler } else { :heater }))
+  if not (is_first_off and is_second_off) { fail :may_be_on }
+}
+
+fn Rig.switch_on(edit self, relay: Relay) -> Bool {
+  @last_on = relay
+  set_relay(relay, true)
+}
+
+fn Rig.stop(edit self, relay: Relay) -> Bool {
+  if relay is :cooler { @stop_cooler() } else { set_relay(:heater, false) }
 }
 
 // The compressor may run until the board answers, so its off-time is counted from then.

@@ -1,0 +1,63 @@
+// Runs a rig with devices that are slow to answer, and in tasks that have been canceled.
+import fermenter { Probe, Relay, Relays, Rig, Settings }
+import tasks
+
+with fermenter
+
+const settings = Settings { sensor_min: -550, sensor_max: 1250, min_off_time: 3m }
+
+// A board that takes this long to act on each command for one of its relays.
+type SlowBoard { relay: Relay, delay: Duration }
+
+SlowBoard is Relays {
+  fn set(self, relay: Relay, is_on: Bool) -> Relays.set {
+    if relay == @relay and tasks.sleep(@delay) is not :woke { return :failed }
+    Relays.set(relay, is_on)
+  }
+}
+
+fn rig_running(relay: Relay) -> Rig {
+  Probe.temperature = if relay is :heater { 100 } else { 300 }
+  var rig = Rig.new(settings, [:hold(180, 100h)])
+  _ = rig.tick()
+  _ = tasks.sleep(3m)
+  _ = rig.tick()
+  expect Relays.heater == (relay is :heater) and Relays.cooler == (relay is :cooler)
+  rig
+}
+
+test "a relay that hangs doesn't keep a canceled task from switching the other off" {
+  (running, hung) = each((Relay.cooler, Relay.heater), (Relay.heater, Relay.cooler))
+  is_ticking = each(false, true)
+  var rig = rig_running(running)
+  with Relays = (SlowBoard { relay: hung, delay: 1h }) {
+    _ = tasks.race(
+      () => {
+        if is_ticking {
+          expect rig.tick() fails :may_be_on
+        } else {
+          expect tasks.sleep(1h) is :canceled
+          expect rig.switch_off() fails :may_be_on
+        }
+      },
+      () => tasks.sleep(1s),
+    )
+  }
+
+  expect not Relays.heater and not Relays.cooler
+}
+
+test "long after a cancel, switching off needs time of its own, and says so if it has none" {
+  var rig = rig_running(:cooler)
+  _ = tasks.race(
+    () => {
+      expect tasks.sleep(1h) is :canceled
+      _ = tasks.uncanceled(1m, () => tasks.sleep(6s))
+      expect rig.switch_off() fails :may_be_on
+      tasks.uncanceled(10s, () => rig.switch_off())
+    },
+    () => tasks.sleep(1s),
+  )
+
+  expect not Relays.cooler
+}
