@@ -1,10 +1,20 @@
 // Runs a rig with devices that are slow to answer, and in tasks that have been canceled.
 import fermenter { Probe, Relay, Relays, Rig, Settings }
+import sim
 import tasks
 
 with fermenter
 
 const settings = Settings { sensor_min: -550, sensor_max: 1250, min_off_time: 3m }
+
+type SlowProbe { delay: Duration }
+
+SlowProbe is Probe {
+  fn read(self) -> Probe.read {
+    if tasks.sleep(@delay) is not :woke { return :failed }
+    Probe.read()
+  }
+}
 
 // A board that takes this long to act on each command for one of its relays.
 type SlowBoard { relay: Relay, delay: Duration }
@@ -60,4 +70,25 @@ test "long after a cancel, switching off needs time of its own, and says so if i
   )
 
   expect not Relays.cooler
+}
+
+test "the probe gets 5 seconds to answer" {
+  sim.set_max_delay(0ms)
+  var rig = rig_running(:cooler)
+  with Probe = (SlowProbe { delay: 4999ms }) { expect rig.tick().cooler }
+  with Probe = (SlowProbe { delay: 5001ms }) { expect rig.tick().temperature is none }
+  expect not Relays.cooler
+}
+
+test "the board gets 5 seconds to answer" {
+  sim.set_max_delay(0ms)
+  relay = each(Relay.all)
+  var rig = rig_running(:cooler)
+  with Relays = (SlowBoard { relay, delay: 4999ms }) { expect rig.tick().cooler }
+  with Relays = (SlowBoard { relay, delay: 5001ms }) { expect rig.tick() fails :may_be_on }
+}
+
+test "a tick goes by the time when the probe answered" {
+  var rig = Rig.new(settings, [:hold(180, 3s), :hold(200, 1h)])
+  with Probe = (SlowProbe { delay: 4s }) { expect rig.tick().step == 1 }
 }
