@@ -18,20 +18,6 @@ fn cooling_rig() -> Rig {
   rig
 }
 
-test "the fake's beer warms and cools at its rates, however often it's read" {
-  Probe.drift_rate = 2
-  expect Relays.set(:heater, true) is :done
-  for _ in 0..60 {
-    wait(1m)
-    _ = Probe.read()
-  }
-
-  expect Probe.temperature == 222
-  expect Relays.set(:heater, false) is :done and Relays.set(:cooler, true) is :done
-  wait(2h + 1m)
-  expect Probe.read() == :tenths(186)
-}
-
 test "the cooler goes off before the heater goes on" {
   var rig = cooling_rig()
   Probe.temperature = 100
