@@ -39,9 +39,21 @@ pub unique type Rig {
 // an earlier program may have left one on, so the off-time counts from then.
 pub fn Rig.new(settings: Settings, steps: [Step], elapsed: Span = 0s) -> Rig fails BadProfile
     uses Clock {
+  claim succeeds == can_follow(settings, steps)
   claim if succeeds { result.controller.compressor is :stopping }
   claim if succeeds {
     result.controller.settings == settings and result.controller.steps == steps
+  }
+
+  // The profile is `elapsed` in as of this call, with no heating or alarm under way.
+  claim if succeeds {
+    last Clock.monotonic returned now
+      and result.controller.time == now
+      and result.controller.elapsed == elapsed
+  }
+
+  claim if succeeds {
+    not result.controller.is_heating and result.controller.outside_since is none
   }
 
   var controller = Controller.new(settings, steps, Clock.monotonic(), elapsed)
@@ -52,12 +64,24 @@ pub fn Rig.new(settings: Settings, steps: [Step], elapsed: Span = 0s) -> Rig fai
 // Replaces the profile, as `Controller.load` does.
 pub fn Rig.load(edit self, steps: [Step], elapsed: Span = 0s) fails BadProfile uses Clock {
   claim succeeds == can_follow(@controller.settings, steps)
+
+  // The new profile is `elapsed` in as of this call, and one that's refused changes nothing.
   claim if succeeds {
-    @controller.steps == steps and @controller.elapsed == elapsed
+    last Clock.monotonic returned now
+      and @controller.time == max(now, old @controller.time)
+      and @controller.steps == steps
+      and @controller.elapsed == elapsed
+  } else {
+    identical(self, old self)
   }
 
-  claim @controller.compressor == old @controller.compressor
-  claim @controller.settings == old @controller.settings
+  // The settings, the heating, the off-time and the alarm's delay all carry on.
+  claim identical(@controller, Controller {
+    ..old @controller,
+    steps: @controller.steps,
+    elapsed: @controller.elapsed,
+    time: @controller.time,
+  })
 
   @controller.load(steps, Clock.monotonic(), elapsed)
 }
@@ -124,7 +148,13 @@ pub fn Rig.switch_off(edit self) fails RelayFault uses Relays, Clock {
   claim before Relays.set(_, is_on) { not is_on }
   claim succeeds
     == (Relays.set(:heater, false) returned :done and Relays.set(:cooler, false) returned :done)
-  claim @controller.settings == old @controller.settings
+
+  // Heating has stopped. The settings, the profile, its time and the alarm's delay all carry on.
+  claim identical(@controller, Controller {
+    ..old @controller,
+    is_heating: false,
+    compressor: @controller.compressor,
+  })
 
   @controller.is_heating = false
 

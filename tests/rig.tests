@@ -95,3 +95,58 @@ test "a canceled task can still switch off" {
 
   expect not Relays.cooler
 }
+
+test "a rig takes up its profile where a power cut left it" {
+  var rig = Rig.new(settings, [:hold(180, 96h), :ramp(180, 210, 30h)], elapsed: 100h)
+  wait(2h)
+  status = rig.tick()
+  expect status.step == 1 and status.setpoint == 186 and status.elapsed / 1m == 102 * 60
+}
+
+test "a rig's new profile starts when it's loaded, and not at the last tick" {
+  var rig = cooling_rig()
+  wait(5h)
+  rig.load([:hold(150, 2h), :hold(20, 1h)])
+  wait(1h)
+  status = rig.tick()
+  expect status.step == 0 and status.setpoint == 150 and status.elapsed / 1m == 60
+}
+
+test "a rig refuses a bad profile, and goes on with its old one" {
+  expect Rig.new(settings, []) fails :no_steps
+  Probe.probe = :reads(200)
+  var rig = cooling_rig()
+  wait(1h)
+  expect rig.load([:hold(9999, 1h)]) fails :outside_sensor_range(0)
+  status = rig.tick()
+  expect status.cooler and status.setpoint == 180 and status.elapsed / 1m == 63
+}
+
+test "the profile goes on while a rig is switched off" {
+  var rig = cooling_rig()
+  rig.switch_off()
+  wait(1h)
+  expect rig.tick().elapsed / 1m == 63
+}
+
+test "neither loading nor switching off puts the alarm off" {
+  Probe.probe = :reads(300)
+  var rig = holding_at_180()
+  expect rig.tick().alarm is none
+  wait(29m)
+  if each(true, false) { rig.load([:hold(170, 1h)]) } else { rig.switch_off() }
+  expect rig.tick().alarm is none
+  wait(1m)
+  expect rig.tick().alarm == :too_warm
+}
+
+test "heating goes on inside the hysteresis after a load, but not after switching off" {
+  Probe.probe = :reads(176)
+  var rig = holding_at_180()
+  expect rig.tick().heater
+  Probe.probe = :reads(179)
+  rig.load([:hold(180, 1h)])
+  expect rig.tick().heater
+  rig.switch_off()
+  expect not rig.tick().heater and not Relays.heater
+}
