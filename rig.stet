@@ -115,10 +115,43 @@ pub fn Rig.tick(edit self) -> Status fails RelayFault uses Probe, Relays, Clock 
     }
   }
 
-  // The status is what the board confirmed.
+  // The controller takes one step, with what the probe answered and the time after that.
+  claim Probe.read.calls.size == 1 and Controller.step.calls.size == 1
+  claim before Controller.step(controller, now, reading) {
+    identical(controller, old @controller)
+      and after Probe.read returned _ { last Clock.monotonic returned now }
+      and last Probe.read returned answer
+      and reading == if answer is :tenths(tenths) { some(tenths) } else { none }
+  }
+
+  // The status is that step's, and a relay is only switched on if the step asked for it.
+  claim if succeeds { last Controller.step returned status and status == result }
+  claim before Relays.set(relay, is_on) {
+    if is_on { last Controller.step returned status and status.is_on(relay) }
+  }
+
+  // The profile, its time and the alarm's delay are as the step left them, even after a failure.
+  claim every Controller.step(stepped) returned status {
+    identical(@controller, Controller {
+      ..stepped,
+      is_heating: succeeds and status.heater,
+      compressor: @controller.compressor,
+    })
+  }
+
+  // The status is what the board confirmed, and nothing else was sent.
   claim if succeeds {
     Relays.set(:heater, result.heater) returned :done
       and Relays.set(:cooler, result.cooler) returned :done
+      and Relays.set.calls.size == 2
+  }
+
+  // It fails just when the board misses a command. It then switches off, and says whether it could.
+  claim succeeds == every Relays.set returned answer { answer is :done }
+  claim if fails { Rig.switch_off called }
+  claim (fails :both_off) == (Rig.switch_off returned _)
+  claim before Relays.set(_, is_on) {
+    if is_on { Rig.switch_off never called }
   }
 
   claim @controller.settings == old @controller.settings
@@ -193,3 +226,7 @@ fn Rig.stop_cooler(edit self) -> Bool {
 }
 
 fn set_relay(relay: Relay, is_on: Bool) -> Bool { Relays.set(relay, is_on) is :done }
+
+spec fn Status.is_on(self, relay: Relay) -> Bool {
+  if relay is :heater { @heater } else { @cooler }
+}

@@ -1,4 +1,4 @@
-import fermenter { Rig, Probe, Relays, Settings }
+import fermenter { Probe, Relay, Relays, Rig, Settings }
 import tasks
 
 with fermenter
@@ -149,4 +149,27 @@ test "heating goes on inside the hysteresis after a load, but not after switchin
   expect rig.tick().heater
   rig.switch_off()
   expect not rig.tick().heater and not Relays.heater
+}
+
+test "a probe that doesn't answer raises the alarm, until it's back" {
+  Probe.temperature = 180
+  Probe.probe = each(:silent, :reads(-1270))
+  var rig = holding_at_180()
+  expect rig.tick().alarm is none
+  wait(29m)
+  expect rig.tick().alarm is none
+  wait(1m)
+  expect rig.tick().alarm == :no_reading
+  Probe.probe = :working
+  expect rig.tick().alarm is none
+}
+
+test "the profile and the alarm's delay go on while the board is failing" {
+  Relays.stuck = each(Relay.all)
+  var rig = holding_at_180()
+  expect rig.tick() fails :may_be_on
+  wait(30m)
+  Relays.stuck = none
+  status = rig.tick()
+  expect status.alarm == :too_warm and status.elapsed / 1m == 30
 }
