@@ -29,11 +29,17 @@ RelayFault is Shown {
   }
 }
 
+// The rules about the relays are claimed on these two methods, so nothing else may set one.
+claim never uses Relays.set except [Rig.tick, Rig.switch_off]
+
 pub unique type Rig {
   controller: Controller,
   // The relay that was last told to switch on. The board had confirmed that the other was off.
   last_on: Relay = :heater,
 }
+  claim every pub method except [load] {
+    tracks_cooler(old @controller.compressor, @controller.compressor)
+  }
 
 // Starts a profile now, or `elapsed` into it. The relays aren't touched until the first tick, and
 // an earlier program may have left one on, so the off-time counts from then.
@@ -229,4 +235,27 @@ fn set_relay(relay: Relay, is_on: Bool) -> Bool { Relays.set(relay, is_on) is :d
 
 spec fn Status.is_on(self, relay: Relay) -> Bool {
   if relay is :heater { @heater } else { @cooler }
+}
+
+// Whether a call that took the compressor's record from `was` to `now` kept it true to the commands
+// that it sent. The off-time is only as good as that record.
+spec fn tracks_cooler(was: Compressor, now: Compressor) -> Bool {
+  match now {
+    // No stop goes unrecorded.
+    :running => Relays.set(:cooler, false) never called
+      and (was is :running or Relays.set(:cooler, true) returned :done)
+    :stopping => Relays.set(:cooler, false) never returned :done
+    // A stop is timed after the board has confirmed it, and after any command to start.
+    :stopped_at(stop) => (now == was or confirmed_stop_before(stop))
+      and after Relays.set(relay, is_on) returned _ {
+        if relay is :cooler and is_on { confirmed_stop_before(stop) }
+      }
+  }
+}
+
+// Whether the board confirmed that the cooler was off, and the clock read `time` after that.
+spec fn confirmed_stop_before(time: MonotonicTime) -> Bool {
+  not after Relays.set(relay, is_on) returned :done {
+    not (relay is :cooler and not is_on and Clock.monotonic returned time)
+  }
 }
