@@ -170,6 +170,12 @@ pub fn Controller.step(edit self, now: MonotonicTime, reading: Int?) -> Status {
     == (needs_cooling and has_rested(old @compressor, @time, @settings.min_off_time))
   claim (result.cooling_wait is not none) == (needs_cooling and not result.cooler)
 
+  // The wait is what's left of the off-time, which is all of it until the stop has been confirmed.
+  claim if result.cooling_wait is some(wait) {
+    wait
+      == @settings.min_off_time - if @compressor is :stopped_at(stop) { @time - stop } else { 0s }
+  }
+
   // The alarm is on just when the beer has been outside its band for long enough.
   spec outside = band.excursion(result.temperature, result.setpoint, old @settings.band)
 
@@ -242,6 +248,14 @@ fn usable_temperature(settings: Settings, reading: Int?) -> Tenths? {
 
 // A setpoint that the probe can't measure would drive the beer until the probe stopped working.
 fn check_profile(settings: Settings, steps: [Step]) fails BadProfile {
+  claim succeeds == can_follow(settings, steps)
+  claim (fails :no_steps) == (steps.size == 0)
+  claim if fails :outside_sensor_range(index) {
+    index < steps.size
+      and not can_measure(settings, steps[index])
+      and every earlier in 0..index { can_measure(settings, steps[earlier]) }
+  }
+
   if steps.is_empty() { fail :no_steps }
   for index, step in steps {
     if not settings.is_in_sensor_range(step.start_temperature())
@@ -252,9 +266,14 @@ fn check_profile(settings: Settings, steps: [Step]) fails BadProfile {
 }
 
 spec fn can_follow(settings: Settings, steps: [Step]) -> Bool {
-  steps.size > 0 and every step in steps {
-    settings.sensor_min <= step.start_temperature() <= settings.sensor_max
-      and settings.sensor_min <= step.end_temperature() <= settings.sensor_max
+  steps.size > 0 and every step in steps { can_measure(settings, step) }
+}
+
+spec fn can_measure(settings: Settings, step: Step) -> Bool {
+  match step {
+    :hold(temperature, _) => settings.sensor_min <= temperature <= settings.sensor_max
+    :ramp(from, to, _) =>
+      settings.sensor_min <= min(from, to) and max(from, to) <= settings.sensor_max
   }
 }
 

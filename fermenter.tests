@@ -64,6 +64,14 @@ test "a profile is refused if it's empty, or the probe couldn't follow it" {
   expect Controller.new(settings, [:ramp(-550, 1250, 1h)], at(0s)) succeeds
 }
 
+test "a refusal names the first step at fault" {
+  steps: List<Step> = [:hold(180, 1h), :hold(180, 1h), :hold(9999, 0s), :hold(-999, 1h)]
+  expect Controller.new(settings, steps, at(0s)) fails :outside_sensor_range(2)
+  expect "{BadProfile.outside_sensor_range(2)}"
+    == "the step at index 2 has a temperature outside the sensor's range"
+  expect "{BadProfile.no_steps}" == "the profile has no steps"
+}
+
 test "a call for cooling waits out the off-time, to the microsecond" {
   var controller = holding_at_180()
   expect controller.step(at(10m), 200).cooler

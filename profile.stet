@@ -42,7 +42,9 @@ pub fn target_at(steps: [Step], elapsed: Span) -> Target {
     stays_within(steps[i], result.setpoint)
       and is_on_line(steps[i], elapsed.micros() - micros_of(steps[..i]), result.setpoint)
   } else {
-    result.setpoint == steps[steps.size - 1].end_temperature()
+    match steps[steps.size - 1] {
+      :hold(last, _) | :ramp(_, last, _) => result.setpoint == last
+    }
   }
 
   var left: Span = elapsed
@@ -91,11 +93,13 @@ pub spec fn stays_within(step: Step, setpoint: Int) -> Bool {
   }
 }
 
-// Whether a setpoint is less than a tenth from the straight line, this far into a step.
+// Whether a setpoint is on the straight line this far into a step, or less than a tenth behind it.
 pub spec fn is_on_line(step: Step, micros: Int, setpoint: Int) -> Bool {
   match step {
     :hold(temperature, _) => setpoint == temperature
-    :ramp(from, to, duration) =>
-      ((setpoint - from) * duration.micros() - (to - from) * micros).abs() < duration.micros()
+    :ramp(from, to, duration) => {
+      ahead = (setpoint - from) * duration.micros() - (to - from) * micros
+      ahead.abs() < duration.micros() and if from <= to { ahead <= 0 } else { ahead >= 0 }
+    }
   }
 }

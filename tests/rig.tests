@@ -1,4 +1,4 @@
-import fermenter { Probe, Relay, Relays, Rig, Settings }
+import fermenter { Probe, Relay, RelayFault, Relays, Rig, Settings }
 import tasks
 
 with fermenter
@@ -72,6 +72,11 @@ test "one missed command switches both relays off, and the rig carries on" {
   expect not Relays.cooler and not rig.tick().cooler
   wait(3m)
   expect rig.tick().cooler
+}
+
+test "a fault's message says whether a relay may still be on" {
+  expect "{RelayFault.both_off}" == "the relay board missed a command, and both relays are now off"
+  expect "{RelayFault.may_be_on}" == "the relay board isn't answering, and a relay may still be on"
 }
 
 test "switching off and loading a profile don't skip the off-time" {
