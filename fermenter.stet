@@ -83,7 +83,7 @@ pub unique type Controller {
   is_heating: Bool = false,
   internal readonly compressor: Compressor,
   // The first of the latest ticks that have all found the beer outside its band.
-  outside_since: MonotonicTime? = none,
+  internal readonly outside_since: MonotonicTime? = none,
 }
   claim @steps.size > 0
   claim not (@is_heating and @compressor is :running)

@@ -1,5 +1,5 @@
-// Proves the off-time rule for a whole run, in terms of what the controller's user sees. Nothing
-// imports this file.
+// Proves the off-time and alarm rules for a whole run, in terms of what the controller's user sees.
+// Nothing imports this file.
 import ./fermenter { Controller, Settings, Span, Step }
 
 pub type Event = tick(MonotonicTime, Int?) | load(List<Step>, MonotonicTime, Span)
@@ -53,5 +53,75 @@ spec fn keeps_off_time(outputs: [Output], min_off_time: Span) -> Bool {
         outputs[later].time - outputs[stop].time >= min_off_time
       }
     }
+  }
+}
+
+pub data Check { time: MonotonicTime, reading: Int?, setpoint: Int, has_alarm: Bool }
+
+// Returns what each tick read and asked for, and whether it raised the alarm.
+pub fn watch(
+  settings: Settings,
+  steps: [Step],
+  start: MonotonicTime,
+  events: [Event],
+) -> List<Check> {
+  // The alarm is on just when every tick has found the beer outside its band, going back to one
+  // that's at least `alarm_after` ago.
+  claim if succeeds {
+    every at in 0..result.size { result[at].has_alarm == is_overdue(settings, result, at) }
+  }
+
+  claim if succeeds { result.size == events.count(event => event is :tick(_, _)) }
+
+  var controller = Controller.new(settings, steps, start)
+  var checks = List<Check>()
+
+  // The first of the latest checks that are all outside the band.
+  spec var first = 0
+
+  for done, event in events {
+    invariant checks.size == events[..done].count(earlier => earlier is :tick(_, _))
+    invariant controller.settings == settings
+    invariant every at in 0..checks.size { checks[at].time <= controller.time }
+    invariant 0 <= first <= checks.size and (first == 0 or is_inside(settings, checks[first - 1]))
+    invariant every at in first..checks.size {
+      not is_inside(settings, checks[at]) and checks[first].time <= checks[at].time
+    }
+
+    invariant controller.outside_since
+      == if first < checks.size { some(checks[first].time) } else { none }
+    invariant every at in 0..checks.size {
+      checks[at].has_alarm == is_overdue(settings, checks, at)
+    }
+
+    match event {
+      :tick(now, reading) => {
+        status = controller.step(now, reading)
+        checks.push(Check {
+          time: controller.time,
+          reading,
+          setpoint: status.setpoint,
+          has_alarm: status.alarm is not none,
+        })
+
+        spec first = if is_inside(settings, checks[checks.size - 1]) { checks.size } else { first }
+      }
+      :load(next, now, elapsed) => controller.load(next, now, elapsed) catch _ { continue }
+    }
+  }
+
+  checks
+}
+
+spec fn is_inside(settings: Settings, check: Check) -> Bool {
+  check.reading is some(tenths)
+    and settings.sensor_min <= tenths <= settings.sensor_max
+    and (tenths - check.setpoint).abs() <= settings.band
+}
+
+spec fn is_overdue(settings: Settings, checks: [Check], at: Int) -> Bool {
+  0 <= at < checks.size and any since in 0..=at {
+    checks[at].time - checks[since].time >= settings.alarm_after
+      and every between in since..=at { not is_inside(settings, checks[between]) }
   }
 }
