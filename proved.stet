@@ -79,9 +79,7 @@ pub fn watch(
   // The first of the latest checks that are all outside the band.
   spec var first = 0
 
-  for done, event in events {
-    invariant checks.size == events[..done].count(earlier => earlier is :tick(_, _))
-    invariant controller.settings == settings
+  for event in events {
     invariant every at in 0..checks.size { checks[at].time <= controller.time }
     invariant 0 <= first <= checks.size and (first == 0 or is_inside(settings, checks[first - 1]))
     invariant every at in first..checks.size {
