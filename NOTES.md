@@ -4,6 +4,7 @@
 - **Does the off-time apply at start-up?** The spec counts it from the cooler's last stop, which a new controller can't know, and a power cut may have stopped it a moment ago. So start-up counts as a stop.
 - **Is the beer outside its band while the probe gives no usable reading?** The spec doesn't say. It counts as outside, since both relays are off and the brewer would otherwise never get an alarm.
 - **What happens after the last step?** The spec doesn't say. Its end temperature is held, since switching off would let finished beer warm up or freeze.
+- **Is the alarm reported while the relay board is failing?** The spec doesn't cover a board that fails. A Rig's tick then reports the board's fault in place of a status. The alarm's delay keeps running, and the next tick that works reports it.
 
 ## Rules that must always hold
 1. The heater and the cooler are never on together.
@@ -23,4 +24,7 @@
 - The band's edges are inside it. One reading inside clears the alarm and restarts its delay.
 - A Rig's off-time first counts from its first confirmed command to stop the cooler, in case an earlier program left it on.
 - A Rig sends both relays their state at every tick, even if nothing has changed.
+- Switching a Rig off, or a missed command, doesn't pause the profile or the alarm's delay. Heating and cooling then only start again beyond the hysteresis.
+- `switch_off` begins with the relay that was last switched on, so that the other can't hold it up.
+- If the board misses a command at a tick that would have started the cooler, the off-time starts again.
 - A profile that's refused leaves the old one running.

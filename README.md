@@ -41,6 +41,8 @@ test "warm beer is cooled once the compressor has rested" {
 ## Driving hardware
 A `Rig` also does the reading and switching, through the ports `Probe` and `Relays`. It switches one relay off before the other goes on, and counts the off-time from when the board confirms the stop. If the board misses a command, `tick` tries to switch both relays off, and then fails. Each device gets 5 seconds to answer.
 
+`switch_off` also works in a task that has been canceled, but only until 5 seconds after the cancel. If you might call it later than that, wrap it in `tasks.uncanceled`.
+
 A Rig reads the clock, so the package's entry in your package.stet needs `may use Clock`. You provide the ports. Here they're files in a folder, in the formats that Linux uses for a DS18B20's temperature and a GPIO pin's value. This program needs `may edit hardware` in its limits:
 
 ```stet
@@ -114,20 +116,27 @@ The fake can also have a faulty probe or a stuck relay, and it lists each switch
 ## What's proved
 For a Controller, with any settings, profile, times and readings:
 - No step has both the heater and the cooler on.
-- Over any run of steps and loads, the cooler is never on within the minimum off-time of a stop or of start-up, going by the latest time that the controller has been given.
-- During a ramp, the setpoint is between its start and end temperatures, and less than a tenth from the straight line. The step that's reported is the one that the elapsed time falls in.
+- Over any run of steps and loads, the cooler is never on within the minimum off-time of a stop or of start-up, going by the latest time that the controller has been given. `cooling_wait` is what's left of that time.
+- During a ramp, the setpoint is between its start and end temperatures, and on the straight line or less than a tenth behind it. The step that's reported is the one that the elapsed time falls in, and after the last one its end temperature is held.
 - A reading that's missing or outside the sensor's range turns both relays off.
 - The heater is only on below the setpoint, and the cooler only above it. Each does come on beyond the hysteresis, and only the off-time delays that.
-- The alarm is on just when every step for `alarm_after` has found the beer outside its band or unmeasured.
+- Over any run of steps and loads, the alarm is on just when every step, back to one that's at least `alarm_after` ago, has found the beer outside its band or unmeasured.
+- A profile is refused just when it's empty or has a temperature outside the sensor's range, and that changes nothing.
 
-For a Rig:
-- A relay is only switched on after a reading in the sensor's range, and right after the board has confirmed that the other is off.
-- A stopped cooler isn't switched on within the off-time of its recorded stop. That the recorded stop is never before the real one is only tested.
-- When `tick` returns a status, the board has confirmed both of its relay states.
+For each call on a Rig, whatever the probe and the board answer:
+- `new` and `load` put the profile `elapsed` in, as of that call.
+- `tick` takes one step of the Rig's Controller, with the probe's answer and the time after it. Any status that it returns is that step's, and the board has confirmed both of its relay states.
+- `load`, `switch_off` and a failing board never restart the alarm's delay. Only `load` changes the profile or sets its time back. After `switch_off`, heating has to start afresh, beyond the hysteresis.
+- A relay is only switched on if the step asked for it, after a reading in the sensor's range, and right after the board has confirmed that the other is off.
+- Every command to stop the cooler is recorded, and the off-time counts from a time that's read after the board has confirmed the stop. The cooler isn't switched on again until that's over.
+- `tick` fails just when the board misses a command. It then tries to switch both relays off, and only reports `:both_off` if the board confirmed that.
 
-Nothing in the package can panic. Your own call can, if it passes a negative duration or a number outside its type, so check outside input with `Span.of`, `Tenths.of` and `Margin.of`.
+Nothing in the package can panic. Your own call can, if it passes a negative duration or a number outside its type, so check outside input with `Span.of`, `Tenths.of` and `Margin.of`. That's the only thing that's checked at run time.
+
+The Rig's proofs stop at its ports. They're about the commands that it issues and the answers that it gets, and not about what the relays do or how long that takes. So they rely on a board that confirms truthfully, doesn't switch by itself, and never acts on a command after it has timed out.
 
 ## What's only tested
-- The Controller as a whole, including `cooling_wait`'s value, is compared with a separate model on generated runs.
-- The Rig is run against a board that's slow, loses commands and fails to confirm them, and is judged by what the relays really did. It relies on a board that confirms truthfully, and doesn't switch by itself.
-- The fake and the demo. Nothing has been run on real hardware.
+- That the Rig's calls add up over a whole run. It's compared with a bare Controller on generated runs, as the Controller is with a separate model.
+- What the relays really do. The Rig is run against a board that's slow, loses commands and fails to confirm them, and never gets both relays on or restarts the compressor early.
+- That each device gets 5 seconds to answer, and that a canceled task can still switch a relay off, even if the other one hangs.
+- The settings' defaults, the failures' messages, the fake and the demo. Nothing has been run on real hardware.

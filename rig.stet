@@ -11,7 +11,8 @@ pub port Probe {
   read() within device_timeout -> tenths(Int) | failed
 }
 
-// A provider returns `:done` only once the relay is in the state that was asked for.
+// A provider returns `:done` only once the relay is in the state that was asked for. It mustn't
+// act on a command after that has timed out, since the rig may have sent others by then.
 pub port Relays {
   set(relay: Relay, is_on: Bool) within device_timeout -> done | failed
 }
@@ -37,6 +38,7 @@ pub unique type Rig {
   // The relay that was last told to switch on. The board had confirmed that the other was off.
   last_on: Relay = :heater,
 }
+  // A method that sets no relay goes in this list, and claims that it leaves the compressor alone.
   claim every pub method except [load] {
     tracks_cooler(old @controller.compressor, @controller.compressor)
   }
