@@ -1,5 +1,5 @@
 // Runs a rig against a slow and unreliable board, and judges it by what the relays really did.
-import fermenter { Probe, Relay, Relays, Rig, Settings }
+import fermenter { Probe, Relay, Relays, Rig, Settings, Status }
 import tasks
 
 with fermenter
@@ -85,4 +85,24 @@ test "no fault of the board gets both relays on, or restarts the compressor earl
     if switch.relay is :heater { continue }
     if switch.is_on { expect switch.time - last_stop >= 10s } else { last_stop = switch.time }
   }
+}
+
+// Ticks, and returns what the rig's user can learn about the beer, whether or not the tick failed.
+fn tick_and_look(edit rig: Rig) -> Status? {
+  status = rig.tick() catch _ { return none }
+  status
+}
+
+test "beer that a stuck heater overheats raises the alarm, and the profile can still be followed" {
+  Probe.temperature = 170
+  var rig = Rig.new(settings, [:hold(180, 2h), :hold(180, 96h)])
+  expect rig.tick().heater
+  Relays.stuck = :heater
+  _ = tasks.sleep(2h)
+  expect rig.tick() fails :may_be_on
+  _ = tasks.sleep(1h)
+
+  status = tick_and_look(edit rig)
+  expect status?.alarm == :too_warm
+  expect status?.temperature == 230 and status?.step == 1
 }
