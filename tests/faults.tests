@@ -1,5 +1,6 @@
 // Runs a rig against a slow and unreliable board, and judges it by what the relays really did.
-import fermenter { Probe, Relay, Relays, Rig, Settings, Status }
+import fermenter { Controller, Probe, Relay, Relays, Rig, Settings, Status, Step }
+import sim
 import tasks
 
 with fermenter
@@ -105,4 +106,29 @@ test "beer that a stuck heater overheats raises the alarm, and the profile can s
   status = tick_and_look(edit rig)
   expect status?.alarm == :too_warm
   expect status?.temperature == 230 and status?.step == 1
+}
+
+type Reading = Int where 150 <= it <= 210
+
+test "no fault of the board hides or changes what's reported about the beer and the profile" (
+  ticks: List<(Seconds, Reading?)>,
+  outcomes: List<Outcome>,
+) {
+  sim.set_max_delay(0ms)
+  impatient = Settings { ..settings, alarm_after: 15s }
+  steps: List<Step> = [:hold(180, 20s), :ramp(180, 190, 40s)]
+  var rig = Rig.new(impatient, steps)
+  var controller = Controller.new(impatient, steps, Clock.monotonic())
+
+  with Relays = (UnreliableBoard { outcomes }) {
+    for (seconds, reading) in ticks {
+      _ = tasks.sleep(seconds * 1s)
+      Probe.probe = if reading is some(tenths) { :reads(tenths) } else { :silent }
+      expected = controller.step(Clock.monotonic(), reading)
+      status = tick_and_look(edit rig)
+      expect status?.elapsed == expected.elapsed and status?.step == expected.step
+      expect status?.setpoint == expected.setpoint and status?.temperature == expected.temperature
+      expect status?.alarm == expected.alarm
+    }
+  }
 }
