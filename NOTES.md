@@ -4,7 +4,6 @@
 - **Does the off-time apply at start-up?** The spec counts it from the cooler's last stop, which a new controller can't know, and a power cut may have stopped it a moment ago. So start-up counts as a stop.
 - **Is the beer outside its band while the probe gives no usable reading?** The spec doesn't say. It counts as outside, since both relays are off and the brewer would otherwise never get an alarm.
 - **What happens after the last step?** The spec doesn't say. Its end temperature is held, since switching off would let finished beer warm up or freeze.
-- **Is the alarm reported while the relay board is failing?** The spec doesn't cover a board that fails. A Rig's tick then reports the board's fault in place of a status. The alarm's delay keeps running, and the next tick that works reports it.
 
 ## Rules that must always hold
 1. The heater and the cooler are never on together.

@@ -41,6 +41,8 @@ test "warm beer is cooled once the compressor has rested" {
 ## Driving hardware
 A `Rig` also does the reading and switching, through the ports `Probe` and `Relays`. It switches one relay off before the other goes on, and counts the off-time from when the board confirms the stop. If the board misses a command, `tick` tries to switch both relays off, and then fails. Each device gets 5 seconds to answer.
 
+A stuck relay fails every tick, just when the beer is most at risk. So take the alarm, and the `elapsed` that you save, from `rig.last_status`, which every tick sets. After a failure, its `heater` and `cooler` are only what was asked for.
+
 `switch_off` also works in a task that has been canceled, but only until 5 seconds after the cancel. If you might call it later than that, wrap it in `tasks.uncanceled`.
 
 A Rig reads the clock, so the package's entry in your package.stet needs `may use Clock`. You provide the ports. Here they're files in a folder, in the formats that Linux uses for a DS18B20's temperature and a GPIO pin's value. This program needs `may edit hardware` in its limits:
@@ -72,8 +74,8 @@ Hardware is fermenter.Relays {
 }
 
 fn tick_and_report(edit rig: fermenter.Rig) {
-  status = rig.tick() catch fault { return Log.line("{fault}") }
-  if status.alarm is some(alarm) { Log.line("alarm: {alarm}") }
+  _ = rig.tick() catch fault { Log.line("{fault}") }
+  if rig.last_status?.alarm is some(alarm) { Log.line("alarm: {alarm}") }
 }
 
 fn main() {
@@ -125,7 +127,7 @@ For a Controller, with any settings, profile, times and readings:
 
 For each call on a Rig, whatever the probe and the board answer:
 - `new` and `load` put the profile `elapsed` in, as of that call.
-- `tick` takes one step of the Rig's Controller, with the probe's answer and the time after it. Any status that it returns is that step's, and the board has confirmed both of its relay states.
+- `tick` takes one step of the Rig's Controller, with the probe's answer and the time after it. Any status that it returns is that step's, and the board has confirmed both of its relay states. `last_status` is that step's too, even if the tick fails.
 - `load`, `switch_off` and a failing board never restart the alarm's delay. Only `load` changes the profile or sets its time back. After `switch_off`, heating has to start afresh, beyond the hysteresis.
 - A relay is only switched on if the step asked for it, after a reading in the sensor's range, and right after the board has confirmed that the other is off.
 - Every command to stop the cooler is recorded, and the off-time counts from a time that's read after the board has confirmed the stop. The cooler isn't switched on again until that's over.

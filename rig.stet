@@ -37,6 +37,9 @@ pub unique type Rig {
   controller: Controller,
   // The relay that was last told to switch on. The board had confirmed that the other was off.
   last_on: Relay = :heater,
+  // What the latest tick decided, even if it then failed. Its `heater` and `cooler` are what that
+  // tick asked for, so they needn't be how the relays are now.
+  pub readonly last_status: Status? = none,
 }
   // A method that sets no relay goes in this list, and claims that it leaves the compressor alone.
   claim every pub method except [load] {
@@ -63,6 +66,8 @@ pub fn Rig.new(settings: Settings, steps: [Step], elapsed: Span = 0s) -> Rig fai
   claim if succeeds {
     not result.controller.is_heating and result.controller.outside_since is none
   }
+
+  claim if succeeds { result.last_status is none }
 
   var controller = Controller.new(settings, steps, Clock.monotonic(), elapsed)
   controller.compressor = :stopping
@@ -91,10 +96,13 @@ pub fn Rig.load(edit self, steps: [Step], elapsed: Span = 0s) fails BadProfile u
     time: @controller.time,
   })
 
+  claim @last_status == old @last_status
+
   @controller.load(steps, Clock.monotonic(), elapsed)
 }
 
-// Reads the probe, runs one step and sets both relays. It's safe to go on ticking after a failure.
+// Reads the probe, runs one step and sets both relays. It's safe to go on ticking after a failure,
+// and `last_status` still has the alarm.
 pub fn Rig.tick(edit self) -> Status fails RelayFault uses Probe, Relays, Clock {
   // A relay is only switched on right after the board has confirmed that the other is off.
   claim before Relays.set(relay, is_on) {
@@ -138,6 +146,9 @@ pub fn Rig.tick(edit self) -> Status fails RelayFault uses Probe, Relays, Clock 
     if is_on { last Controller.step returned status and status.is_on(relay) }
   }
 
+  // No fault of the board hides the alarm, or the place in the profile.
+  claim last Controller.step returned status and @last_status == status
+
   // The profile, its time and the alarm's delay are as the step left them, even after a failure.
   claim every Controller.step(stepped) returned status {
     identical(@controller, Controller {
@@ -167,6 +178,7 @@ pub fn Rig.tick(edit self) -> Status fails RelayFault uses Probe, Relays, Clock 
   reading = if Probe.read() is :tenths(tenths) { some(tenths) } else { none }
   was_running = @controller.compressor is :running
   status = @controller.step(Clock.monotonic(), reading)
+  @last_status = status
   if was_running and not status.cooler { @controller.compressor = :stopping }
 
   is_confirmed = if status.heater {
@@ -196,6 +208,8 @@ pub fn Rig.switch_off(edit self) fails RelayFault uses Relays, Clock {
     is_heating: false,
     compressor: @controller.compressor,
   })
+
+  claim @last_status == old @last_status
 
   @controller.is_heating = false
 

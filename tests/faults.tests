@@ -1,5 +1,5 @@
 // Runs a rig against a slow and unreliable board, and judges it by what the relays really did.
-import fermenter { Controller, Probe, Relay, Relays, Rig, Settings, Status, Step }
+import fermenter { Controller, Probe, Relay, Relays, Rig, Settings, Step }
 import sim
 import tasks
 
@@ -88,12 +88,6 @@ test "no fault of the board gets both relays on, or restarts the compressor earl
   }
 }
 
-// Ticks, and returns what the rig's user can learn about the beer, whether or not the tick failed.
-fn tick_and_look(edit rig: Rig) -> Status? {
-  status = rig.tick() catch _ { return none }
-  status
-}
-
 test "beer that a stuck heater overheats raises the alarm, and the profile can still be followed" {
   Probe.temperature = 170
   var rig = Rig.new(settings, [:hold(180, 2h), :hold(180, 96h)])
@@ -102,8 +96,9 @@ test "beer that a stuck heater overheats raises the alarm, and the profile can s
   _ = tasks.sleep(2h)
   expect rig.tick() fails :may_be_on
   _ = tasks.sleep(1h)
+  expect rig.tick() fails :may_be_on
 
-  status = tick_and_look(edit rig)
+  status = rig.last_status
   expect status?.alarm == :too_warm
   expect status?.temperature == 230 and status?.step == 1
 }
@@ -125,7 +120,8 @@ test "no fault of the board hides or changes what's reported about the beer and 
       _ = tasks.sleep(seconds * 1s)
       Probe.probe = if reading is some(tenths) { :reads(tenths) } else { :silent }
       expected = controller.step(Clock.monotonic(), reading)
-      status = tick_and_look(edit rig)
+      _ = rig.tick() catch _ {}
+      status = rig.last_status
       expect status?.elapsed == expected.elapsed and status?.step == expected.step
       expect status?.setpoint == expected.setpoint and status?.temperature == expected.temperature
       expect status?.alarm == expected.alarm
