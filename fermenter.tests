@@ -105,6 +105,16 @@ test "a stop that's given an earlier time doesn't shorten the off-time" {
   expect controller.step(at(1h + 1m), 200).cooling_wait == 2m
 }
 
+test "a profile that's loaded with a time still to come doesn't shorten the off-time" {
+  var controller = holding_at_180()
+  expect controller.step(at(10m), 200).cooler
+  expect not controller.step(at(20m), 180).cooler
+  controller.load([:hold(180, 1h)], at(12h))
+  early = controller.step(at(21m), 200)
+  expect not early.cooler and early.cooling_wait == 2m
+  expect controller.step(at(23m), 200).cooler
+}
+
 test "the alarm comes after a whole delay outside the band, and clears on the way back in" {
   (reading, alarm) = each((191, Alarm.too_warm), (169, Alarm.too_cold), (9999, Alarm.no_reading))
   var controller = holding_at_180()
