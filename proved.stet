@@ -3,7 +3,9 @@
 import ./fermenter { Controller, Settings, Span, Step }
 
 pub type Event = tick(MonotonicTime, Int?) | load(List<Step>, MonotonicTime, Span)
-pub data Output { time: MonotonicTime, cooler: Bool }
+
+// `given` is the time that the caller passed, and `time` is the latest that any call has.
+pub data Output { given: MonotonicTime, time: MonotonicTime, cooler: Bool }
 
 // Returns the cooler's state at start-up and after each tick.
 pub fn run(
@@ -15,8 +17,11 @@ pub fn run(
   // Whenever the cooler is on, every stop before then is at least the off-time ago.
   claim if succeeds { keeps_off_time(result, settings.min_off_time) }
 
+  // By the times of the two ticks themselves, each start is at least the off-time after each stop.
+  claim if succeeds { starts_rested(result, settings.min_off_time) }
+
   var controller = Controller.new(settings, steps, start)
-  var outputs: List<Output> = [Output { time: start, cooler: false }]
+  var outputs: List<Output> = [Output { given: start, time: start, cooler: false }]
   for event in events {
     invariant outputs.size > 0
       and outputs[outputs.size - 1].cooler == (controller.compressor is :running)
@@ -33,7 +38,7 @@ pub fn run(
     match event {
       :tick(now, reading) => {
         status = controller.step(now, reading)
-        outputs.push(Output { time: controller.time, cooler: status.cooler })
+        outputs.push(Output { given: now, time: controller.time, cooler: status.cooler })
       }
       :load(next, now, elapsed) => controller.load(next, now, elapsed) catch _ { continue }
     }
@@ -51,6 +56,16 @@ spec fn keeps_off_time(outputs: [Output], min_off_time: Span) -> Bool {
     every stop in 0..later {
       if is_stop(outputs, stop) and outputs[later].cooler {
         outputs[later].time - outputs[stop].time >= min_off_time
+      }
+    }
+  }
+}
+
+spec fn starts_rested(outputs: [Output], min_off_time: Span) -> Bool {
+  every start in 1..outputs.size {
+    every stop in 0..start {
+      if is_stop(outputs, stop) and outputs[start].cooler and not outputs[start - 1].cooler {
+        outputs[start].given - outputs[stop].given >= min_off_time
       }
     }
   }
