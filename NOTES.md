@@ -17,7 +17,7 @@
 ## Other rules
 - A step includes its first instant and not its last, so one that takes no time is passed over.
 - A ramp starts from its own first temperature, wherever the step before it ended. Its setpoint is rounded toward that temperature.
-- A time that's earlier than one already given counts as that one.
+- A time that's earlier than one already given counts as that one, except that the cooler only starts once the tick's own time is past the off-time. So after a time that's wrongly far ahead, the profile and the alarm's delay stand still until the clock catches up, and a cooler that stops meanwhile stays off.
 - Steps go by time alone. The profile doesn't pause for an alarm, a bad reading or beer that lags behind.
 - Heating never waits for the compressor, and may start at the tick when cooling stops.
 - The band's edges are inside it. One reading inside clears the alarm and restarts its delay.

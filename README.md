@@ -4,7 +4,7 @@ A Stet package that takes a fermenter through a schedule of holds and ramps, by 
 Add it to your program with `stet add FOLDER brew/fermenter`, where FOLDER is this one. demo/main.stet is a whole program to start from, which `stet run demo/main.stet` builds and runs.
 
 ## Stepping a controller
-A `Controller` only computes. Give it the time and a reading, and set your relays as it says. Temperatures are in tenths of a degree, in whichever scale your probe uses.
+A `Controller` only computes. Give it the present time and a reading, and set your relays as it says. Temperatures are in tenths of a degree, in whichever scale your probe uses.
 
 ```stet
 import brew/fermenter { Controller, Settings, Step }
@@ -118,7 +118,7 @@ The fake can also have a faulty probe or a stuck relay, and it lists each switch
 ## What's proved
 For a Controller, with any settings, profile, times and readings:
 - No step has both the heater and the cooler on.
-- Over any run of steps and loads, the cooler is never on within the minimum off-time of a stop or of start-up, going by the latest time that the controller has been given. `cooling_wait` is what's left of that time.
+- Over any run of steps and loads, the cooler never starts within the minimum off-time of a stop or of start-up. That goes by the times given for the stop and the start, and a wrong time in another call can't shorten it. `cooling_wait` is what's left of that time.
 - During a ramp, the setpoint is between its start and end temperatures, and on the straight line or less than a tenth behind it. The step that's reported is the one that the elapsed time falls in, and after the last one its end temperature is held.
 - A reading that's missing or outside the sensor's range turns both relays off.
 - The heater is only on below the setpoint, and the cooler only above it. Each does come on beyond the hysteresis, and only the off-time delays that.

@@ -14,9 +14,17 @@ pub fn Compressor.wait_left(self, now: MonotonicTime, min_off_time: Span) -> Spa
 }
 
 // Stops at once when cooling isn't wanted, and starts when it's wanted and the wait is over.
-pub fn Compressor.switch(edit self, is_wanted: Bool, now: MonotonicTime, min_off_time: Span) {
+// If `now` is behind the `latest` time that's been seen, either could be the wrong one. So a stop
+// goes by the later and a start by the earlier, and neither can shorten the off-time.
+pub fn Compressor.switch(
+  edit self,
+  is_wanted: Bool,
+  now: MonotonicTime,
+  latest: MonotonicTime,
+  min_off_time: Span,
+) {
   match self {
-    :running => if not is_wanted { self = :stopped_at(now) }
+    :running => if not is_wanted { self = :stopped_at(latest) }
     :stopping => {}
     :stopped_at(_) => if is_wanted and @wait_left(now, min_off_time) == 0s { self = :running }
   }

@@ -112,7 +112,8 @@ pub fn Controller.new(
 }
 
 // Replaces the profile with one that's `elapsed` in at `now`. The relays stay as they are until the
-// next tick, and the compressor's off-time and the alarm's delay keep running.
+// next tick, and the compressor's off-time and the alarm's delay keep running. `now` is the
+// present, and not a time to begin at.
 pub fn Controller.load(edit self, steps: [Step], now: MonotonicTime, elapsed: Span = 0s)
     fails BadProfile {
   claim succeeds == can_follow(@settings, steps)
@@ -132,6 +133,7 @@ pub fn Controller.load(edit self, steps: [Step], now: MonotonicTime, elapsed: Sp
 
 // Runs one tick. `reading` is in tenths of a degree, or none if the probe didn't answer. A time
 // that's earlier than one given before counts as that one, so the profile never runs backward.
+// But the cooler only starts once `now` itself is past the off-time.
 pub fn Controller.step(edit self, now: MonotonicTime, reading: Int?) -> Status {
   // The heater and the cooler are never on together.
   claim not (result.heater and result.cooler)
@@ -144,7 +146,7 @@ pub fn Controller.step(edit self, now: MonotonicTime, reading: Int?) -> Status {
   }
 
   // The cooler never starts within the off-time of its last stop, and each stop is recorded.
-  claim if result.cooler { has_rested(old @compressor, @time, @settings.min_off_time) }
+  claim if result.cooler { has_rested(old @compressor, now, @settings.min_off_time) }
   claim @compressor
     == if result.cooler {
       :running
@@ -167,13 +169,12 @@ pub fn Controller.step(edit self, now: MonotonicTime, reading: Int?) -> Status {
 
   claim result.heater == needs_heat and @is_heating == result.heater
   claim result.cooler
-    == (needs_cooling and has_rested(old @compressor, @time, @settings.min_off_time))
+    == (needs_cooling and has_rested(old @compressor, now, @settings.min_off_time))
   claim (result.cooling_wait is not none) == (needs_cooling and not result.cooler)
 
   // The wait is what's left of the off-time, which is all of it until the stop has been confirmed.
   claim if result.cooling_wait is some(wait) {
-    wait
-      == @settings.min_off_time - if @compressor is :stopped_at(stop) { @time - stop } else { 0s }
+    wait == @settings.min_off_time - if @compressor is :stopped_at(stop) { now - stop } else { 0s }
   }
 
   // The alarm is on just when the beer has been outside its band for long enough.
@@ -210,8 +211,8 @@ pub fn Controller.step(edit self, now: MonotonicTime, reading: Int?) -> Status {
   }
 
   @is_heating = demand is :heat
-  @compressor.switch(demand is :cool, @time, @settings.min_off_time)
-  wait = @compressor.wait_left(@time, @settings.min_off_time)
+  @compressor.switch(demand is :cool, now, @time, @settings.min_off_time)
+  wait = @compressor.wait_left(now, @settings.min_off_time)
   alarm = @watch_band(temperature, target.setpoint)
 
   Status {

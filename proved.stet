@@ -25,6 +25,8 @@ pub fn run(
   for event in events {
     invariant outputs.size > 0
       and outputs[outputs.size - 1].cooler == (controller.compressor is :running)
+    invariant every at in 0..outputs.size { outputs[at].given <= outputs[at].time }
+    invariant starts_rested(outputs, settings.min_off_time)
     invariant every stop in 0..outputs.size {
       if is_stop(outputs, stop) {
         match controller.compressor {

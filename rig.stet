@@ -123,11 +123,7 @@ pub fn Rig.tick(edit self) -> Status fails RelayFault uses Probe, Relays, Clock 
   claim before Relays.set(relay, is_on) {
     if relay is :cooler and is_on {
       last Clock.monotonic returned now
-        and has_rested(
-          old @controller.compressor,
-          max(now, old @controller.time),
-          old @controller.settings.min_off_time,
-        )
+        and has_rested(old @controller.compressor, now, old @controller.settings.min_off_time)
     }
   }
 
