@@ -131,6 +131,7 @@ For each call on a Rig, whatever the probe and the board answer:
 - `load`, `switch_off` and a failing board never restart the alarm's delay. Only `load` changes the profile or sets its time back. After `switch_off`, heating has to start afresh, beyond the hysteresis.
 - A relay is only switched on if the step asked for it, after a reading in the sensor's range, and right after the board has confirmed that the other is off.
 - Every command to stop the cooler is recorded, and the off-time counts from a time that's read after the board has confirmed the stop. The cooler isn't switched on again until that's over.
+- A tick that works leaves a running cooler recorded as running. An off-time that's under way is never restarted before a step has asked for the cooler.
 - `tick` fails just when the board misses a command. It then tries to switch both relays off, and only reports `:both_off` if the board confirmed that.
 
 Nothing in the package can panic. Your own call can, if it passes a negative duration or a number outside its type, so check outside input with `Span.of`, `Tenths.of` and `Margin.of`. That's the only thing that's checked at run time.

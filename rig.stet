@@ -154,6 +154,14 @@ pub fn Rig.tick(edit self) -> Status fails RelayFault uses Probe, Relays, Clock 
     })
   }
 
+  // The rig doesn't hold cooling up. A cooler that's on is still running at the next tick, and one
+  // that's left off keeps the time of its stop.
+  claim if succeeds { result.cooler == (@controller.compressor is :running) }
+  claim if old @controller.compressor is :stopped_at(_) {
+    last Controller.step returned status
+      and (status.cooler or @controller.compressor == old @controller.compressor)
+  }
+
   // The status is what the board confirmed, and nothing else was sent.
   claim if succeeds {
     Relays.set(:heater, result.heater) returned :done
@@ -204,6 +212,11 @@ pub fn Rig.switch_off(edit self) fails RelayFault uses Relays, Clock {
     is_heating: false,
     compressor: @controller.compressor,
   })
+
+  // An off-time that's under way isn't started again.
+  claim if old @controller.compressor is :stopped_at(_) {
+    @controller.compressor == old @controller.compressor
+  }
 
   claim @last_status == old @last_status
 
