@@ -43,7 +43,7 @@ A `Rig` also does the reading and switching, through the ports `Probe` and `Rela
 
 A stuck relay fails every tick, just when the beer is most at risk. So take the alarm, and the `elapsed` that you save, from `rig.last_status`, which every tick sets. After a failure, its `heater` and `cooler` are only what was asked for.
 
-`switch_off` also works in a task that has been canceled, but only until 5 seconds after the cancel. If you might call it later than that, wrap it in `tasks.uncanceled`.
+`switch_off` also works in a task that has been canceled, but both commands then have to be done within 5 seconds of the cancel, or it fails with `:may_be_on`. To give each its full time, write `tasks.uncanceled(15s, () => rig.switch_off())`, or call it outside that task, as below.
 
 A Rig reads the clock, so the package's entry in your package.stet needs `may use Clock`. You provide the ports. Here they're files in a folder, in the formats that Linux uses for a DS18B20's temperature and a GPIO pin's value. This program needs `may edit hardware` in its limits:
 
@@ -93,7 +93,9 @@ fn main() {
 }
 ```
 
-The relays stay as they are between ticks, and if the program is killed. Only a cutout in the hardware can cover that.
+For real devices, put their own paths under /sys in the code and in the limits. Links to them from the folder are refused.
+
+The relays stay as they are between ticks, and if the program ends without `switch_off` or is killed, as by a second Ctrl-C. Only a cutout in the hardware can cover that.
 
 ## Testing a profile without hardware
 A test that says `with fermenter` gets a fake probe and relay board, on beer that warms and cools. Time is simulated, so days pass at once. Put this in the .tests file beside the program above:
@@ -113,7 +115,7 @@ test "the fermenter can keep up with the ale" with fermenter {
 }
 ```
 
-The fake can also have a faulty probe or a stuck relay, and it lists each switch. fermenter.fakes has its fields.
+The fake can also have a faulty probe or a stuck relay, and it lists each switch. fermenter.fakes has its fields. Its beer only moves when a port is called, so read or set its temperature and rates right after a tick, and not after a sleep.
 
 ## What's proved
 For a Controller, with any settings, profile, times and readings:
@@ -141,5 +143,5 @@ The Rig's proofs stop at its ports. They're about the commands that it issues an
 ## What's only tested
 - That the Rig's calls add up over a whole run. It's compared with a bare Controller on generated runs, as the Controller is with a separate model.
 - What the relays really do. The Rig is run against a board that's slow, loses commands and fails to confirm them, and never gets both relays on or restarts the compressor early.
-- That each device gets 5 seconds to answer, and that a canceled task can still switch a relay off, even if the other one hangs.
-- The settings' defaults, the failures' messages, the fake and the demo. Nothing has been run on real hardware.
+- That each device gets 5 seconds to answer, and that a canceled task can still switch off a relay that the Rig switched on, even if the other one hangs.
+- The settings' defaults, the failures' messages, the fake, the demo and the examples above. Nothing has been run on real hardware.

@@ -6,6 +6,8 @@ pub type ProbeState = working | silent | reads(Int)
 // A relay that changed.
 pub data Switch { time: MonotonicTime, relay: Relay, is_on: Bool }
 
+// The beer only moves when a port is called, by all the time since the call before. So after a
+// sleep, call `Probe.read()` before you look at its temperature, or change that or a rate.
 pub shared type FakeFermenter {
   // The beer's temperature, in tenths of a degree.
   pub temperature: Int = 200,

@@ -57,6 +57,23 @@ test "a relay that hangs doesn't keep a canceled task from switching the other o
   expect not Relays.heater and not Relays.cooler
 }
 
+// A new rig can't tell which relay is on, so the one that hangs may use up the time for both.
+test "a canceled task that can't reach a relay left on by an earlier program says so" {
+  Relays.cooler = true
+  var rig = Rig.new(settings, [:hold(180, 100h)])
+  with Relays = (SlowBoard { relay: :heater, delay: 1h }) {
+    _ = tasks.race(
+      () => {
+        expect rig.tick() fails :may_be_on
+        expect tasks.uncanceled(15s, () => rig.switch_off()) fails :may_be_on
+      },
+      () => tasks.sleep(1s),
+    )
+  }
+
+  expect not Relays.cooler
+}
+
 test "long after a cancel, switching off needs time of its own, and says so if it has none" {
   var rig = rig_running(:cooler)
   _ = tasks.race(
