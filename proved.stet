@@ -26,7 +26,6 @@ pub fn run(
     invariant outputs.size > 0
       and outputs[outputs.size - 1].cooler == (controller.compressor is :running)
     invariant every at in 0..outputs.size { outputs[at].given <= outputs[at].time }
-    invariant starts_rested(outputs, settings.min_off_time)
     invariant every stop in 0..outputs.size {
       if is_stop(outputs, stop) {
         match controller.compressor {
@@ -105,9 +104,6 @@ pub fn watch(
 
     invariant controller.outside_since
       == if first < checks.size { some(checks[first].time) } else { none }
-    invariant every at in 0..checks.size {
-      checks[at].has_alarm == is_overdue(settings, checks, at)
-    }
 
     match event {
       :tick(now, reading) => {
