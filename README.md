@@ -43,7 +43,7 @@ A `Rig` also does the reading and switching, through the ports `Probe` and `Rela
 
 A stuck relay fails every tick, just when the beer is most at risk. So take the alarm, and the `elapsed` that you save, from `rig.last_status`, which every tick sets. After a failure, its `heater` and `cooler` are only what was asked for.
 
-`switch_off` also works in a task that has been canceled, but both commands then have to be done within 5 seconds of the cancel, or it fails with `:may_be_on`. To give each its full time, write `tasks.uncanceled(15s, () => rig.switch_off())`, or call it outside that task, as below.
+`switch_off` also works in a task that has been canceled, but both commands then have to be done within 5 seconds of the cancel, or it fails with `:may_be_on`. They're sent one after the other, so a relay that hangs can use up the time for both. To give each its full time, write `tasks.uncanceled(15s, () => rig.switch_off())`, or call it outside that task, as below.
 
 A Rig reads the clock, so the package's entry in your package.stet needs `may use Clock`. You provide the ports. Here they're files in a folder, in the formats that Linux uses for a DS18B20's temperature and a GPIO pin's value. This program needs `may edit hardware` in its limits:
 
@@ -95,7 +95,9 @@ fn main() {
 
 For real devices, put their own paths under /sys in the code and in the limits. Links to them from the folder are refused.
 
-The relays stay as they are between ticks, and if the program ends without `switch_off` or is killed, as by a second Ctrl-C. Only a cutout in the hardware can cover that.
+A Rig never reads the relays back, so it only knows what your provider answers. A provider must never act on a command after that has timed out, or both relays could be on until the next tick. And one whose board has reset must fail its next command, so that the compressor gets its off-time.
+
+Nothing makes a program call `switch_off`. The relays stay as they are between ticks, and if the program ends without it or is killed, as by a second Ctrl-C. Only a cutout in the hardware can cover that.
 
 ## Testing a profile without hardware
 A test that says `with fermenter` gets a fake probe and relay board, on beer that warms and cools. Time is simulated, so days pass at once. Put this in the .tests file beside the program above:

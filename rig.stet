@@ -12,7 +12,8 @@ pub port Probe {
 }
 
 // A provider returns `:done` only once the relay is in the state that was asked for. It mustn't
-// act on a command after that has timed out, since the rig may have sent others by then.
+// act on a command after that has timed out, since the rig may have sent others by then. If its
+// board has reset, it must fail the next command, so that the compressor gets its off-time.
 pub port Relays {
   set(relay: Relay, is_on: Bool) within device_timeout -> done | failed
 }

@@ -74,6 +74,18 @@ test "one missed command switches both relays off, and the rig carries on" {
   expect rig.tick().cooler
 }
 
+test "a board that resets, and then fails its next command, gives the compressor its off-time" {
+  var rig = cooling_rig()
+  wait(10m)
+  Relays.cooler = false
+  Relays.set.answer_next(:failed)
+  expect rig.tick() fails :both_off
+  wait(2m + 59s)
+  expect not rig.tick().cooler and not Relays.cooler
+  wait(1s)
+  expect rig.tick().cooler
+}
+
 test "a fault's message says whether a relay may still be on" {
   expect "{RelayFault.both_off}" == "the relay board missed a command, and both relays are now off"
   expect "{RelayFault.may_be_on}" == "the relay board isn't answering, and a relay may still be on"
