@@ -33,6 +33,7 @@ test "warm beer is cooled once the compressor has rested" {
 | `cooling_wait` | The time until the compressor can start, if a call for cooling is waiting. |
 | `temperature`, `setpoint` | The reading, if it was usable, and what the profile asks for. |
 | `step` | The running step's index, from 0. After the last step it's `none`, and the last temperature is held. |
+| `left_in_step` | The time that the running step still has to count, or `none` after the last step. |
 | `elapsed` | How far into the profile this tick is. |
 | `alarm` | `:too_warm`, `:too_cold`, `:no_reading` or `none`. |
 

@@ -67,6 +67,8 @@ pub data Status {
   setpoint: Tenths,
   // The index of the running step, or none once the last one has ended.
   step: Size?,
+  // The time that the running step still has to count, or none once the last one has ended.
+  left_in_step: Span?,
   // How far into the profile this tick is.
   elapsed: Span,
   // What's wrong now, if the beer has been outside its band for too long.
@@ -192,6 +194,7 @@ pub fn Controller.step(edit self, now: MonotonicTime, reading: Int?) -> Status {
   claim result.elapsed == @elapsed
   claim result.step == profile.target_at(@steps, @elapsed).step
   claim result.setpoint == profile.target_at(@steps, @elapsed).setpoint
+  claim result.left_in_step == profile.target_at(@steps, @elapsed).left
   claim if result.step is some(i) {
     i < @steps.size and profile.stays_within(@steps[i], result.setpoint)
   }
@@ -222,6 +225,7 @@ pub fn Controller.step(edit self, now: MonotonicTime, reading: Int?) -> Status {
     temperature,
     setpoint: target.setpoint,
     step: target.step,
+    left_in_step: target.left,
     elapsed: @elapsed,
     alarm,
   }

@@ -50,6 +50,14 @@ test "the status follows the profile" {
   expect ended.step is none and ended.setpoint == 200 and ended.heater
 }
 
+test "the status gives the time that the running step has left" {
+  var controller = Controller.new(settings, [:hold(180, 2h), :ramp(180, 200, 10h)], at(0s))
+  expect controller.step(at(0s), 180).left_in_step == 2h
+  expect controller.step(at(2h - 1us), 180).left_in_step == 1us
+  expect controller.step(at(5h), none).left_in_step == 7h
+  expect controller.step(at(12h), 180).left_in_step is none
+}
+
 test "an earlier time doesn't move the profile back, or get counted twice" {
   var controller = holding_at_180()
   expect controller.step(at(2h), 180).elapsed == 2h

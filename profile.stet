@@ -25,8 +25,9 @@ pub fn Step.duration(self) -> Span {
   }
 }
 
-// What a profile asks for at one time. `step` is an index, or none once the last step has ended.
-pub data Target { step: Size?, setpoint: Tenths }
+// What a profile asks for at one time. `step` is an index, and `left` is the time that it still has
+// to count. Both are none once the last step has ended.
+pub data Target { step: Size?, setpoint: Tenths, left: Span? }
 
 // Returns the target when `elapsed` has passed since the profile began. A step includes its first
 // instant and not its last. After the last step, its end temperature is held.
@@ -47,18 +48,24 @@ pub fn target_at(steps: [Step], elapsed: Span) -> Target {
     }
   }
 
-  var left: Span = elapsed
-  for index, step in steps {
-    invariant left.micros() == elapsed.micros() - micros_of(steps[..index])
-
-    if left < step.duration() {
-      return Target { step: index, setpoint: setpoint_in(step, left) }
-    }
-
-    left -= step.duration()
+  claim if result.step is some(i) {
+    result.left is some(time) and time.micros() == micros_of(steps[..=i]) - elapsed.micros()
+  } else {
+    result.left is none
   }
 
-  Target { step: none, setpoint: steps[steps.size - 1].end_temperature() }
+  var rest: Span = elapsed
+  for index, step in steps {
+    invariant rest.micros() == elapsed.micros() - micros_of(steps[..index])
+
+    if rest < step.duration() {
+      return Target { step: index, setpoint: setpoint_in(step, rest), left: step.duration() - rest }
+    }
+
+    rest -= step.duration()
+  }
+
+  Target { step: none, setpoint: steps[steps.size - 1].end_temperature(), left: none }
 }
 
 fn setpoint_in(step: Step, elapsed: Span) -> Tenths {
