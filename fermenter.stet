@@ -42,8 +42,8 @@ pub fn Settings.is_in_sensor_range(self, tenths: Int) -> Bool {
   @sensor_min <= tenths <= @sensor_max
 }
 
-// Why a profile was refused. `outside_sensor_range` has the index of the first step at fault.
-pub type BadProfile = no_steps | outside_sensor_range(Size)
+// Why a profile was refused. An index is that of the first step at fault.
+pub type BadProfile = no_steps | outside_sensor_range(Size) | soak_takes_no_time(Size)
 
 BadProfile is Shown {
   fn text(self) -> Text {
@@ -51,6 +51,7 @@ BadProfile is Shown {
       :no_steps => "the profile has no steps"
       :outside_sensor_range(index) =>
         "the step at index {index} has a temperature outside the sensor's range"
+      :soak_takes_no_time(index) => "the soak at index {index} takes no time"
     }
   }
 }
@@ -69,7 +70,9 @@ pub data Status {
   step: Size?,
   // The time that the running step still has to count, or none once the last one has ended.
   left_in_step: Span?,
-  // How far into the profile this tick is.
+  // Whether a soak is running, and the beer isn't within the band of its temperature.
+  is_waiting: Bool,
+  // How far into the profile this tick is. It leaves out the time that wasn't counted.
   elapsed: Span,
   // What's wrong now, if the beer has been outside its band for too long.
   alarm: Alarm?,
@@ -80,14 +83,18 @@ pub unique type Controller {
   pub readonly settings: Settings,
   pub readonly steps: List<Step>,
   pub readonly elapsed: Span,
+  // What the profile asks for at `elapsed`. It's kept so that a tick only searches the steps once.
+  internal readonly target: profile.Target,
   // The latest time that the controller has been given.
   pub readonly time: MonotonicTime,
   is_heating: Bool = false,
   internal readonly compressor: Compressor,
   // The first of the latest ticks that have all found the beer outside its band.
   internal readonly outside_since: MonotonicTime? = none,
+  // Whether the latest tick reported a soak and found the beer there, with no load since.
+  internal readonly was_there: Bool = false,
 }
-  claim @steps.size > 0
+  claim @steps.size > 0 and @target == profile.target_at(@steps, @elapsed)
   claim not (@is_heating and @compressor is :running)
 
 // Starts a profile at `now`, with both relays off. That counts as a stop of the compressor, which
@@ -109,8 +116,18 @@ pub fn Controller.new(
     result.compressor == :stopped_at(now) and result.outside_since is none
   }
 
+  claim if succeeds { not result.was_there }
+
   check_profile(settings, steps)
-  Controller { settings, steps: copy steps, elapsed, time: now, compressor: :stopped_at(now) }
+  target = profile.target_at(steps, elapsed)
+  Controller {
+    settings,
+    steps: copy steps,
+    elapsed,
+    target,
+    time: now,
+    compressor: :stopped_at(now),
+  }
 }
 
 // Replaces the profile with one that's `elapsed` in at `now`. The relays stay as they are until the
@@ -120,17 +137,19 @@ pub fn Controller.load(edit self, steps: [Step], now: MonotonicTime, elapsed: Sp
     fails BadProfile {
   claim succeeds == can_follow(@settings, steps)
   claim if succeeds {
-    @steps == steps and @elapsed == elapsed and @time == max(now, old @time)
+    @steps == steps and @elapsed == elapsed and @time == max(now, old @time) and not @was_there
   } else {
     identical(self, old self)
   }
 
-  claim identical(self, Controller { ..old self, steps: @steps, elapsed: @elapsed, time: @time })
+  claim differs_only_in_profile(self, old self)
 
   check_profile(@settings, steps)
   @steps = copy steps
   @elapsed = elapsed
+  @target = profile.target_at(steps, elapsed)
   @time = max(now, @time)
+  @was_there = false
 }
 
 // Runs one tick. `reading` is in tenths of a degree, or none if the probe didn't answer. A time
@@ -189,8 +208,29 @@ pub fn Controller.step(edit self, now: MonotonicTime, reading: Int?) -> Status {
     result.alarm is none
   }
 
-  // The step and the setpoint are the profile's for this time.
-  claim @time == max(now, old @time) and @elapsed == old @elapsed + (@time - old @time)
+  // Time only counts in a soak if the beer was there at this tick and at the one before.
+  spec counts = if (old @target).step is some(i) and (old @steps)[i] is :soak(temperature, _, _) {
+    old @was_there and is_near(result.temperature, temperature, old @settings.band)
+  } else {
+    true
+  }
+
+  claim @time == max(now, old @time)
+  claim if counts {
+    profile.advances_to(@steps, old @elapsed, @time - old @time, @elapsed)
+  } else {
+    @elapsed == old @elapsed
+  }
+
+  // The profile is waiting just when a soak is running and the beer isn't there.
+  claim if result.step is some(i) and @steps[i] is :soak(temperature, _, _) {
+    @was_there == is_near(result.temperature, temperature, @settings.band)
+      and result.is_waiting == not @was_there
+  } else {
+    not @was_there and not result.is_waiting
+  }
+
+  // The step and the setpoint are the profile's for the time that's been counted.
   claim result.elapsed == @elapsed
   claim result.step == profile.target_at(@steps, @elapsed).step
   claim result.setpoint == profile.target_at(@steps, @elapsed).setpoint
@@ -201,13 +241,14 @@ pub fn Controller.step(edit self, now: MonotonicTime, reading: Int?) -> Status {
 
   claim @settings == old @settings and @steps == old @steps
 
+  temperature = usable_temperature(@settings, reading)
   if now > @time {
-    @elapsed += now - @time
+    if not @is_soaking() or (@was_there and @is_there(temperature)) { @count(now - @time) }
     @time = now
   }
 
-  target = profile.target_at(@steps, @elapsed)
-  temperature = usable_temperature(@settings, reading)
+  target = @target
+  @was_there = @is_there(temperature)
   demand: thermostat.Demand = match temperature {
     some(tenths) => thermostat.demand(tenths, target.setpoint, @settings.hysteresis, @running())
     none => :idle
@@ -226,9 +267,24 @@ pub fn Controller.step(edit self, now: MonotonicTime, reading: Int?) -> Status {
     setpoint: target.setpoint,
     step: target.step,
     left_in_step: target.left,
+    is_waiting: @is_soaking() and not @was_there,
     elapsed: @elapsed,
     alarm,
   }
+}
+
+fn Controller.count(edit self, time: Span) {
+  @elapsed = profile.advance(@steps, @elapsed, @target, time)
+  @target = profile.target_at(@steps, @elapsed)
+}
+
+fn Controller.is_soaking(self) -> Bool {
+  @target.step is some(index) and @steps[index] is :soak(_, _, _)
+}
+
+// Whether a soak is running, and the beer is within the band of its temperature.
+fn Controller.is_there(self, temperature: Tenths?) -> Bool {
+  @is_soaking() and band.excursion(temperature, @target.setpoint, @settings.band) is none
 }
 
 fn Controller.running(self) -> thermostat.Demand {
@@ -258,7 +314,14 @@ fn check_profile(settings: Settings, steps: [Step]) fails BadProfile {
   claim if fails :outside_sensor_range(index) {
     index < steps.size
       and not can_measure(settings, steps[index])
-      and every earlier in 0..index { can_measure(settings, steps[earlier]) }
+      and every earlier in 0..index { is_allowed(settings, steps[earlier]) }
+  }
+
+  claim if fails :soak_takes_no_time(index) {
+    index < steps.size
+      and can_measure(settings, steps[index])
+      and is_empty_soak(steps[index])
+      and every earlier in 0..index { is_allowed(settings, steps[earlier]) }
   }
 
   if steps.is_empty() { fail :no_steps }
@@ -267,19 +330,44 @@ fn check_profile(settings: Settings, steps: [Step]) fails BadProfile {
         or not settings.is_in_sensor_range(step.end_temperature()) {
       fail :outside_sensor_range(index)
     }
+
+    if step is :soak(_, duration, _) and duration == 0s { fail :soak_takes_no_time(index) }
   }
 }
 
 spec fn can_follow(settings: Settings, steps: [Step]) -> Bool {
-  steps.size > 0 and every step in steps { can_measure(settings, step) }
+  steps.size > 0 and every step in steps { is_allowed(settings, step) }
 }
+
+spec fn is_allowed(settings: Settings, step: Step) -> Bool {
+  can_measure(settings, step) and not is_empty_soak(step)
+}
+
+spec fn is_empty_soak(step: Step) -> Bool { step is :soak(_, duration, _) and duration <= 0s }
 
 spec fn can_measure(settings: Settings, step: Step) -> Bool {
   match step {
-    :hold(temperature, _) => settings.sensor_min <= temperature <= settings.sensor_max
+    :hold(temperature, _) | :soak(temperature, _, _) =>
+      settings.sensor_min <= temperature <= settings.sensor_max
     :ramp(from, to, _) =>
       settings.sensor_min <= min(from, to) and max(from, to) <= settings.sensor_max
   }
+}
+
+spec fn is_near(temperature: Tenths?, setpoint: Int, margin: Int) -> Bool {
+  temperature is some(tenths) and (tenths - setpoint).abs() <= margin
+}
+
+// Whether two controllers are the same, apart from the profile and their place in it.
+spec fn differs_only_in_profile(a: Controller, b: Controller) -> Bool {
+  identical(a, Controller {
+    ..b,
+    steps: a.steps,
+    elapsed: a.elapsed,
+    target: a.target,
+    time: a.time,
+    was_there: a.was_there,
+  })
 }
 
 spec fn has_rested(before: Compressor, now: MonotonicTime, min_off_time: Span) -> Bool {

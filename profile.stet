@@ -2,26 +2,27 @@
 import ./units { Span, Tenths }
 
 // `:hold(temperature, duration)` stays at one temperature, and `:ramp(from, to, duration)` moves
-// evenly from one to another.
-pub type Step = hold(Tenths, Span) | ramp(Tenths, Tenths, Span)
+// evenly from one to another. `:soak(temperature, duration, travel_time)` is a hold whose time only
+// counts while the beer is at its temperature.
+pub type Step = hold(Tenths, Span) | ramp(Tenths, Tenths, Span) | soak(Tenths, Span, Span)
 
 pub fn Step.start_temperature(self) -> Tenths {
   match self {
-    :hold(temperature, _) => temperature
+    :hold(temperature, _) | :soak(temperature, _, _) => temperature
     :ramp(from, _, _) => from
   }
 }
 
 pub fn Step.end_temperature(self) -> Tenths {
   match self {
-    :hold(temperature, _) => temperature
+    :hold(temperature, _) | :soak(temperature, _, _) => temperature
     :ramp(_, to, _) => to
   }
 }
 
 pub fn Step.duration(self) -> Span {
   match self {
-    :hold(_, duration) | :ramp(_, _, duration) => duration
+    :hold(_, duration) | :ramp(_, _, duration) | :soak(_, duration, _) => duration
   }
 }
 
@@ -29,7 +30,7 @@ pub fn Step.duration(self) -> Span {
 // to count. Both are none once the last step has ended.
 pub data Target { step: Size?, setpoint: Tenths, left: Span? }
 
-// Returns the target when `elapsed` has passed since the profile began. A step includes its first
+// Returns the target when `elapsed` of the profile has been counted. A step includes its first
 // instant and not its last. After the last step, its end temperature is held.
 pub fn target_at(steps: [Step], elapsed: Span) -> Target {
   proved require steps.size > 0
@@ -44,7 +45,7 @@ pub fn target_at(steps: [Step], elapsed: Span) -> Target {
       and is_on_line(steps[i], elapsed.micros() - micros_of(steps[..i]), result.setpoint)
   } else {
     match steps[steps.size - 1] {
-      :hold(last, _) | :ramp(_, last, _) => result.setpoint == last
+      :hold(last, _) | :ramp(_, last, _) | :soak(last, _, _) => result.setpoint == last
     }
   }
 
@@ -68,6 +69,25 @@ pub fn target_at(steps: [Step], elapsed: Span) -> Target {
   Target { step: none, setpoint: steps[steps.size - 1].end_temperature(), left: none }
 }
 
+// Returns the elapsed time once `time` more has been counted. What's left over when a step ends
+// carries into the following ones, but stops at the next soak's first instant.
+pub fn advance(steps: [Step], elapsed: Span, target: Target, time: Span) -> Span {
+  proved require steps.size > 0 and target == target_at(steps, elapsed)
+
+  claim advances_to(steps, elapsed, time, result)
+
+  end = elapsed + time
+  running = target.step else return end
+  var start = elapsed + (target.left else never)
+  for index in running + 1..steps.size {
+    if start >= end { break }
+    if steps[index] is :soak(_, _, _) { return start }
+    start += steps[index].duration()
+  }
+
+  end
+}
+
 fn setpoint_in(step: Step, elapsed: Span) -> Tenths {
   proved require elapsed < step.duration()
 
@@ -75,7 +95,7 @@ fn setpoint_in(step: Step, elapsed: Span) -> Tenths {
   claim is_on_line(step, elapsed.micros(), result)
 
   match step {
-    :hold(temperature, _) => temperature
+    :hold(temperature, _) | :soak(temperature, _, _) => temperature
     :ramp(from, to, duration) => {
       distance = (to - from).abs()
       moved = distance.mul_div(elapsed.micros(), duration.micros(), :floor) else never
@@ -89,13 +109,30 @@ pub spec fn micros_of(steps: [Step]) -> Int {
   steps.sum(step => match step {
     :hold(_, duration) => duration.micros()
     :ramp(_, _, duration) => duration.micros()
+    :soak(_, duration, _) => duration.micros()
   })
+}
+
+// Whether counting `time` takes a profile from `from` to `to`. It gets no further than the start of
+// any soak that lies ahead, and nothing else cuts it short.
+pub spec fn advances_to(steps: [Step], from: Span, time: Span, to: Span) -> Bool {
+  from <= to <= from + time
+    and every i in 0..steps.size {
+      if is_soak_ahead(steps, i, from) { to.micros() <= micros_of(steps[..i]) }
+    }
+    and (to == from + time or any i in 0..steps.size {
+      is_soak_ahead(steps, i, from) and to.micros() == micros_of(steps[..i])
+    })
+}
+
+spec fn is_soak_ahead(steps: [Step], i: Int, elapsed: Span) -> Bool {
+  0 <= i < steps.size and steps[i] is :soak(_, _, _) and elapsed.micros() < micros_of(steps[..i])
 }
 
 // Whether a setpoint lies between a step's start and end temperatures.
 pub spec fn stays_within(step: Step, setpoint: Int) -> Bool {
   match step {
-    :hold(temperature, _) => setpoint == temperature
+    :hold(temperature, _) | :soak(temperature, _, _) => setpoint == temperature
     :ramp(from, to, _) => from <= setpoint <= to or to <= setpoint <= from
   }
 }
@@ -103,7 +140,7 @@ pub spec fn stays_within(step: Step, setpoint: Int) -> Bool {
 // Whether a setpoint is on the straight line this far into a step, or less than a tenth behind it.
 pub spec fn is_on_line(step: Step, micros: Int, setpoint: Int) -> Bool {
   match step {
-    :hold(temperature, _) => setpoint == temperature
+    :hold(temperature, _) | :soak(temperature, _, _) => setpoint == temperature
     :ramp(from, to, duration) => {
       ahead = (setpoint - from) * duration.micros() - (to - from) * micros
       ahead.abs() < duration.micros() and if from <= to { ahead <= 0 } else { ahead >= 0 }

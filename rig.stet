@@ -68,7 +68,9 @@ pub fn Rig.new(settings: Settings, steps: [Step], elapsed: Span = 0s) -> Rig fai
     not result.controller.is_heating and result.controller.outside_since is none
   }
 
-  claim if succeeds { result.last_status is none }
+  claim if succeeds {
+    result.last_status is none and not result.controller.was_there
+  }
 
   var controller = Controller.new(settings, steps, Clock.monotonic(), elapsed)
   controller.compressor = :stopping
@@ -85,17 +87,13 @@ pub fn Rig.load(edit self, steps: [Step], elapsed: Span = 0s) fails BadProfile u
       and @controller.time == max(now, old @controller.time)
       and @controller.steps == steps
       and @controller.elapsed == elapsed
+      and not @controller.was_there
   } else {
     identical(self, old self)
   }
 
   // The settings, the heating, the off-time and the alarm's delay all carry on.
-  claim identical(@controller, Controller {
-    ..old @controller,
-    steps: @controller.steps,
-    elapsed: @controller.elapsed,
-    time: @controller.time,
-  })
+  claim differs_only_in_profile(@controller, old @controller)
 
   claim @last_status == old @last_status
 

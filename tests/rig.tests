@@ -190,3 +190,32 @@ test "the profile and the alarm's delay go on while the board is failing" {
   status = rig.tick()
   expect status.alarm == :too_warm and status.elapsed / 1m == 30
 }
+
+test "a soak counts while the board is failing, and while the rig is switched off" {
+  Probe.probe = :reads(20)
+  Relays.stuck = each(Relay.all)
+  var rig = Rig.new(settings, [:soak(20, 4h, 0s)])
+  expect rig.tick() fails :may_be_on
+  wait(1h)
+  expect rig.tick() fails :may_be_on
+  expect rig.last_status is some(status) and status.elapsed / 1m == 60
+
+  Relays.stuck = none
+  rig.switch_off()
+  wait(1h)
+  expect rig.tick().elapsed / 1m == 120
+}
+
+test "beer that strays at a tick when the board fails stops a soak's count" {
+  Probe.probe = :reads(20)
+  var rig = Rig.new(settings, [:soak(20, 4h, 0s)])
+  expect not rig.tick().is_waiting
+  wait(1h)
+  Probe.probe = :reads(31)
+  Relays.set.answer_next(:failed)
+  expect rig.tick() fails :both_off
+  expect rig.last_status?.is_waiting == true
+  wait(1h)
+  Probe.probe = :reads(20)
+  expect rig.tick().elapsed == 0s
+}
