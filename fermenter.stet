@@ -78,6 +78,9 @@ pub data Status {
   alarm: Alarm?,
 }
 
+// The beer's way to a soak, from the end temperature of the step before.
+internal data Trip { from: Tenths, since: MonotonicTime, travel_time: Span }
+
 // It's unique because a copy wouldn't know about the stops that the original went on to make.
 pub unique type Controller {
   pub readonly settings: Settings,
@@ -93,6 +96,8 @@ pub unique type Controller {
   internal readonly outside_since: MonotonicTime? = none,
   // Whether the latest tick reported a soak and found the beer there, with no load since.
   internal readonly was_there: Bool = false,
+  // While the beer is on its way to a soak, the alarm's band is stretched to cover this.
+  internal readonly trip: Trip? = none,
 }
   claim @steps.size > 0 and @target == profile.target_at(@steps, @elapsed)
   claim not (@is_heating and @compressor is :running)
@@ -116,7 +121,7 @@ pub fn Controller.new(
     result.compressor == :stopped_at(now) and result.outside_since is none
   }
 
-  claim if succeeds { not result.was_there }
+  claim if succeeds { not result.was_there and result.trip is none }
 
   check_profile(settings, steps)
   target = profile.target_at(steps, elapsed)
@@ -132,16 +137,17 @@ pub fn Controller.new(
 
 // Replaces the profile with one that's `elapsed` in at `now`. The relays stay as they are until the
 // next tick, and the compressor's off-time and the alarm's delay keep running. `now` is the
-// present, and not a time to begin at.
+// present, and not a time to begin at. A soak that `elapsed` falls in gets no travel time.
 pub fn Controller.load(edit self, steps: [Step], now: MonotonicTime, elapsed: Span = 0s)
     fails BadProfile {
   claim succeeds == can_follow(@settings, steps)
   claim if succeeds {
-    @steps == steps and @elapsed == elapsed and @time == max(now, old @time) and not @was_there
+    @steps == steps and @elapsed == elapsed and @time == max(now, old @time)
   } else {
     identical(self, old self)
   }
 
+  claim if succeeds { not @was_there and @trip is none }
   claim differs_only_in_profile(self, old self)
 
   check_profile(@settings, steps)
@@ -150,6 +156,7 @@ pub fn Controller.load(edit self, steps: [Step], now: MonotonicTime, elapsed: Sp
   @target = profile.target_at(steps, elapsed)
   @time = max(now, @time)
   @was_there = false
+  @trip = none
 }
 
 // Runs one tick. `reading` is in tenths of a degree, or none if the probe didn't answer. A time
@@ -198,16 +205,6 @@ pub fn Controller.step(edit self, now: MonotonicTime, reading: Int?) -> Status {
     wait == @settings.min_off_time - if @compressor is :stopped_at(stop) { now - stop } else { 0s }
   }
 
-  // The alarm is on just when the beer has been outside its band for long enough.
-  spec outside = band.excursion(result.temperature, result.setpoint, old @settings.band)
-
-  claim @outside_since == if outside is none { none } else { some((old @outside_since) else @time) }
-  claim if @outside_since is some(since) and @time - since >= @settings.alarm_after {
-    result.alarm == outside
-  } else {
-    result.alarm is none
-  }
-
   // Time only counts in a soak if the beer was there at this tick and at the one before.
   spec counts = if (old @target).step is some(i) and (old @steps)[i] is :soak(temperature, _, _) {
     old @was_there and is_near(result.temperature, temperature, old @settings.band)
@@ -230,6 +227,37 @@ pub fn Controller.step(edit self, now: MonotonicTime, reading: Int?) -> Status {
     not @was_there and not result.is_waiting
   }
 
+  // The beer is on its way from the tick that runs into a soak, until it's there or out of time.
+  claim if not result.is_waiting {
+    @trip is none
+  } else if result.step == (old @target).step {
+    @trip
+      == if old @trip is some(trip) and @time - trip.since < trip.travel_time {
+        old @trip
+      } else {
+        none
+      }
+  } else {
+    result.step is some(i)
+      and i > 0
+      and @steps[i] is :soak(_, _, travel_time)
+      and @trip
+        == if travel_time > 0s {
+          some(Trip { from: profile.ends_at(@steps[i - 1]), since: @time, travel_time })
+        } else {
+          none
+        }
+  }
+
+  // The alarm is on just when the beer has been outside its band for long enough.
+  claim @outside_since
+    == if @excursion_in(result) is none { none } else { some((old @outside_since) else @time) }
+  claim if @outside_since is some(since) and @time - since >= @settings.alarm_after {
+    result.alarm == @excursion_in(result)
+  } else {
+    result.alarm is none
+  }
+
   // The step and the setpoint are the profile's for the time that's been counted.
   claim result.elapsed == @elapsed
   claim result.step == profile.target_at(@steps, @elapsed).step
@@ -243,12 +271,18 @@ pub fn Controller.step(edit self, now: MonotonicTime, reading: Int?) -> Status {
 
   temperature = usable_temperature(@settings, reading)
   if now > @time {
-    if not @is_soaking() or (@was_there and @is_there(temperature)) { @count(now - @time) }
+    passed = now - @time
     @time = now
+    if not @is_soaking() or (@was_there and @is_there(temperature)) { @count(passed) }
   }
 
   target = @target
   @was_there = @is_there(temperature)
+  is_waiting = @is_soaking() and not @was_there
+  if not is_waiting or (@trip is some(trip) and @time - trip.since >= trip.travel_time) {
+    @trip = none
+  }
+
   demand: thermostat.Demand = match temperature {
     some(tenths) => thermostat.demand(tenths, target.setpoint, @settings.hysteresis, @running())
     none => :idle
@@ -267,15 +301,23 @@ pub fn Controller.step(edit self, now: MonotonicTime, reading: Int?) -> Status {
     setpoint: target.setpoint,
     step: target.step,
     left_in_step: target.left,
-    is_waiting: @is_soaking() and not @was_there,
+    is_waiting,
     elapsed: @elapsed,
     alarm,
   }
 }
 
+// Moves the profile on. If it runs into a soak from an earlier step, the beer sets off.
 fn Controller.count(edit self, time: Span) {
+  earlier = @target.step
   @elapsed = profile.advance(@steps, @elapsed, @target, time)
   @target = profile.target_at(@steps, @elapsed)
+  if earlier is some(before)
+      and @target.step is some(index)
+      and before < index
+      and @steps[index] is :soak(_, _, travel_time) {
+    @trip = Trip { from: @steps[index - 1].end_temperature(), since: @time, travel_time }
+  }
 }
 
 fn Controller.is_soaking(self) -> Bool {
@@ -284,7 +326,8 @@ fn Controller.is_soaking(self) -> Bool {
 
 // Whether a soak is running, and the beer is within the band of its temperature.
 fn Controller.is_there(self, temperature: Tenths?) -> Bool {
-  @is_soaking() and band.excursion(temperature, @target.setpoint, @settings.band) is none
+  setpoint = @target.setpoint
+  @is_soaking() and band.excursion(temperature, setpoint, setpoint, @settings.band) is none
 }
 
 fn Controller.running(self) -> thermostat.Demand {
@@ -292,7 +335,8 @@ fn Controller.running(self) -> thermostat.Demand {
 }
 
 fn Controller.watch_band(edit self, temperature: Tenths?, setpoint: Tenths) -> Alarm? {
-  excursion = band.excursion(temperature, setpoint, @settings.band) else {
+  from = @trip?.from else setpoint
+  excursion = band.excursion(temperature, from, setpoint, @settings.band) else {
     @outside_since = none
     return none
   }
@@ -354,6 +398,12 @@ spec fn can_measure(settings: Settings, step: Step) -> Bool {
   }
 }
 
+// How a status's reading is outside the alarm's band, which is stretched during a trip.
+spec fn Controller.excursion_in(self, status: Status) -> Alarm? {
+  from = if @trip is some(trip) { trip.from } else { status.setpoint }
+  band.excursion(status.temperature, from, status.setpoint, @settings.band)
+}
+
 spec fn is_near(temperature: Tenths?, setpoint: Int, margin: Int) -> Bool {
   temperature is some(tenths) and (tenths - setpoint).abs() <= margin
 }
@@ -367,6 +417,7 @@ spec fn differs_only_in_profile(a: Controller, b: Controller) -> Bool {
     target: a.target,
     time: a.time,
     was_there: a.was_there,
+    trip: a.trip,
   })
 }
 

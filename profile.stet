@@ -44,9 +44,7 @@ pub fn target_at(steps: [Step], elapsed: Span) -> Target {
     stays_within(steps[i], result.setpoint)
       and is_on_line(steps[i], elapsed.micros() - micros_of(steps[..i]), result.setpoint)
   } else {
-    match steps[steps.size - 1] {
-      :hold(last, _) | :ramp(_, last, _) | :soak(last, _, _) => result.setpoint == last
-    }
+    result.setpoint == ends_at(steps[steps.size - 1])
   }
 
   claim if result.step is some(i) {
@@ -111,6 +109,13 @@ pub spec fn micros_of(steps: [Step]) -> Int {
     :ramp(_, _, duration) => duration.micros()
     :soak(_, duration, _) => duration.micros()
   })
+}
+
+// The temperature that a step ends at.
+pub spec fn ends_at(step: Step) -> Tenths {
+  match step {
+    :hold(last, _) | :ramp(_, last, _) | :soak(last, _, _) => last
+  }
 }
 
 // Whether counting `time` takes a profile from `from` to `to`. It gets no further than the start of

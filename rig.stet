@@ -69,8 +69,10 @@ pub fn Rig.new(settings: Settings, steps: [Step], elapsed: Span = 0s) -> Rig fai
   }
 
   claim if succeeds {
-    result.last_status is none and not result.controller.was_there
+    not result.controller.was_there and result.controller.trip is none
   }
+
+  claim if succeeds { result.last_status is none }
 
   var controller = Controller.new(settings, steps, Clock.monotonic(), elapsed)
   controller.compressor = :stopping
@@ -88,6 +90,7 @@ pub fn Rig.load(edit self, steps: [Step], elapsed: Span = 0s) fails BadProfile u
       and @controller.steps == steps
       and @controller.elapsed == elapsed
       and not @controller.was_there
+      and @controller.trip is none
   } else {
     identical(self, old self)
   }

@@ -219,3 +219,26 @@ test "beer that strays at a tick when the board fails stops a soak's count" {
   Probe.probe = :reads(20)
   expect rig.tick().elapsed == 0s
 }
+
+test "a cold crash raises no alarm, and is cold for all of its soak" {
+  var rig = Rig.new(Settings { ..settings, min_off_time: 5m }, [
+    :hold(200, 1h),
+    :soak(20, 4h, 10h),
+    :ramp(20, 60, 4h),
+  ])
+
+  var cold_since: MonotonicTime? = none
+  for _ in 0..24h / 5m {
+    status = rig.tick()
+    expect status.alarm is none
+    if cold_since is none and status.temperature is some(tenths) and tenths <= 30 {
+      cold_since = Clock.monotonic()
+    }
+
+    if status.step == 2 { break }
+    wait(5m)
+  }
+
+  expect rig.last_status?.step == 2
+  expect cold_since is some(since) and 4h <= Clock.monotonic() - since <= 4h + 5m
+}

@@ -12,19 +12,26 @@ fn place(status: Status) -> (Int?, Int, Duration, Duration?, Bool) {
   (status.step, status.setpoint, status.elapsed, status.left_in_step, status.is_waiting)
 }
 
+// Runs a tick that should have no alarm.
+fn quietly(edit controller: Controller, time: Duration, reading: Int?) -> Status {
+  status = controller.step(at(time), reading)
+  expect status.alarm is none
+  status
+}
+
 // A controller whose tick at 2h was the first to report the crash's soak.
 fn crashing() -> Controller {
   var controller = Controller.new(settings, crash, at(0s))
-  expect place(controller.step(at(0h), 200)) == (0, 200, 0h, 1h, false)
-  expect place(controller.step(at(2h), 200)) == (1, 20, 1h, 4h, true)
+  expect place(quietly(edit controller, 0h, 200)) == (0, 200, 0h, 1h, false)
+  expect place(quietly(edit controller, 2h, 200)) == (1, 20, 1h, 4h, true)
   controller
 }
 
 // The same, once the beer has got there at 9h.
 fn arrived() -> Controller {
   var controller = crashing()
-  expect place(controller.step(at(8h), 31)) == (1, 20, 1h, 4h, true)
-  expect place(controller.step(at(9h), 30)) == (1, 20, 1h, 4h, false)
+  expect place(quietly(edit controller, 8h, 31)) == (1, 20, 1h, 4h, true)
+  expect place(quietly(edit controller, 9h, 30)) == (1, 20, 1h, 4h, false)
   controller
 }
 
@@ -34,27 +41,30 @@ test "a soak counts from when the beer gets there, whether or not a load is refu
     expect controller.load([:soak(20, 0s, 1h)], at(10h)) fails :soak_takes_no_time(0)
   }
 
-  expect place(controller.step(at(12h), 20)) == (1, 20, 4h, 1h, false)
+  expect place(quietly(edit controller, 12h, 20)) == (1, 20, 4h, 1h, false)
 
   // This reading is at the soak's temperature, though not at the ramp's.
-  expect place(controller.step(at(14h), 10)) == (2, 30, 6h, 3h, false)
+  expect place(quietly(edit controller, 14h, 10)) == (2, 30, 6h, 3h, false)
 }
 
 test "a soak stands still while the beer strays or is unmeasured, and keeps what it has counted" {
   var controller = arrived()
-  expect place(controller.step(at(10h), 20)) == (1, 20, 2h, 3h, false)
-  expect place(controller.step(at(11h), 31)) == (1, 20, 2h, 3h, true)
-  expect place(controller.step(at(11h + 30m), 31)) == (1, 20, 2h, 3h, true)
-  expect place(controller.step(at(12h), 20)) == (1, 20, 2h, 3h, false)
-  expect place(controller.step(at(13h), none)) == (1, 20, 2h, 3h, true)
-  expect place(controller.step(at(14h), 20)) == (1, 20, 2h, 3h, false)
-  expect place(controller.step(at(15h), 20)) == (1, 20, 3h, 2h, false)
+  expect place(quietly(edit controller, 10h, 20)) == (1, 20, 2h, 3h, false)
+  expect place(quietly(edit controller, 11h, 31)) == (1, 20, 2h, 3h, true)
+  strayed = controller.step(at(11h + 30m), 31)
+  expect place(strayed) == (1, 20, 2h, 3h, true) and strayed.alarm == :too_warm
+  expect place(quietly(edit controller, 12h, 20)) == (1, 20, 2h, 3h, false)
+  expect place(quietly(edit controller, 13h, none)) == (1, 20, 2h, 3h, true)
+  expect place(quietly(edit controller, 14h, 20)) == (1, 20, 2h, 3h, false)
+  expect place(quietly(edit controller, 15h, 20)) == (1, 20, 3h, 2h, false)
 }
 
-test "a soak waits without limit, and goes on cooling" {
+test "with a dead cooler, the alarm follows the travel time and the soak waits without limit" {
   var controller = crashing()
+  for time in [11h + 59m, 12h, 12h + 29m] { _ = quietly(edit controller, time, 200) }
+  expect controller.step(at(12h + 30m), 200).alarm == :too_warm
   status = controller.step(at(500h), 200)
-  expect place(status) == (1, 20, 1h, 4h, true) and status.cooler
+  expect place(status) == (1, 20, 1h, 4h, true) and status.alarm == :too_warm and status.cooler
 }
 
 test "a reading outside the sensor's range isn't there, even if it's within the band" {
@@ -129,4 +139,72 @@ test "a soak is refused if it takes no time, but its temperature is checked firs
   )
   expect Controller.new(settings, [:soak(-550, 1us, 0s), :soak(1250, 1us, 0s)], at(0s)) succeeds
   expect "{BadProfile.soak_takes_no_time(1)}" == "the soak at index 1 takes no time"
+}
+
+test "beer that's on its way still raises the alarm outside the stretched band, or unmeasured" {
+  var controller = crashing()
+  expect controller.step(at(3h), 210).alarm is none
+  expect controller.step(at(4h), 210).alarm is none
+  expect controller.step(at(5h), 211).alarm is none
+  expect controller.step(at(5h + 30m), 211).alarm == :too_warm
+  expect controller.step(at(6h), 150).alarm is none
+  expect controller.step(at(7h), none).alarm is none
+  expect controller.step(at(7h + 30m), none).alarm == :no_reading
+  expect controller.step(at(8h), 9).alarm == :too_cold
+}
+
+test "a probe that died before a soak gets its alarm on time" {
+  dead: Int? = each(none, -1270)
+  var controller = Controller.new(settings, crash, at(0s))
+  expect controller.step(at(50m), dead).alarm is none
+  expect controller.step(at(70m), dead).alarm is none
+  expect controller.step(at(80m), dead).alarm == :no_reading
+}
+
+test "a soak that's loaded gets no travel time, but a load that's refused leaves it" {
+  is_refused = each(false, true)
+  var controller = crashing()
+  if is_refused {
+    expect controller.load([], at(3h)) fails :no_steps
+  } else {
+    controller.load(crash, at(3h), elapsed: 1h)
+  }
+
+  expect controller.step(at(3h), 150).alarm is none
+  expect controller.step(at(3h + 30m), 150).alarm == if is_refused { none } else { :too_warm }
+}
+
+test "a profile that starts in a soak gets no travel time for it" {
+  first = each(Step.hold(200, 0s), Step.hold(200, 1h))
+  var controller = Controller.new(settings, [first, :soak(20, 4h, 10h)], at(0s), first.duration())
+  expect controller.step(at(1m), 150).alarm is none
+  expect controller.step(at(31m), 150).alarm == :too_warm
+}
+
+test "a profile that starts just before a soak gets its travel time, from the first tick" {
+  var controller = Controller.new(settings, crash, at(0s), elapsed: 1h - 1us)
+  for time in [5h, 15h - 1us, 15h, 15h + 30m - 1us] { _ = quietly(edit controller, time, 150) }
+  expect controller.step(at(15h + 30m), 150).alarm == :too_warm
+}
+
+test "a travel time of zero doesn't put the alarm off" {
+  var controller = Controller.new(settings, [:hold(200, 1h), :soak(20, 4h, 0s)], at(0s))
+  expect controller.step(at(1h), 200).alarm is none
+  expect controller.step(at(90m), 200).alarm == :too_warm
+}
+
+test "the band stretches from where the step before ends, even one that's passed over" {
+  before = each(Step.ramp(0, 100, 1h), Step.hold(100, 0s))
+  (reading, is_inside) = each((89, false), (90, true), (150, true))
+  steps: List<Step> = [:hold(0, 1h), before, :soak(200, 4h, 10h)]
+  var controller = Controller.new(settings, steps, at(0s))
+  expect controller.step(at(2h), reading).heater
+  expect controller.step(at(3h), reading).alarm == if is_inside { none } else { :too_cold }
+}
+
+test "each soak gets its own travel time" {
+  steps: List<Step> = [:soak(200, 1h, 9h), :soak(20, 1h, 2h)]
+  var controller = Controller.new(settings, steps, at(0s))
+  for time in [0h, 1h, 2h, 3h] { _ = quietly(edit controller, time, 200) }
+  expect controller.step(at(3h + 30m), 200).alarm == :too_warm
 }
