@@ -106,12 +106,14 @@ test "beer that a stuck heater overheats raises the alarm, and the profile can s
 type Reading = Int where 150 <= it <= 210
 
 test "no fault of the board hides or changes what's reported about the beer and the profile" (
+  has_soak: Bool,
   ticks: List<(Seconds, Reading?)>,
   outcomes: List<Outcome>,
 ) {
   sim.set_max_delay(0ms)
   impatient = Settings { ..settings, alarm_after: 15s }
-  steps: List<Step> = [:hold(180, 20s), :ramp(180, 190, 40s)]
+  var steps: List<Step> = [:hold(180, 20s), :ramp(180, 190, 40s)]
+  if has_soak { steps.insert(1, :soak(165, 10s, 20s)) }
   var rig = Rig.new(impatient, steps)
   var controller = Controller.new(impatient, steps, Clock.monotonic())
 
@@ -124,7 +126,8 @@ test "no fault of the board hides or changes what's reported about the beer and 
       status = rig.last_status
       expect status?.elapsed == expected.elapsed and status?.step == expected.step
       expect status?.setpoint == expected.setpoint and status?.temperature == expected.temperature
-      expect status?.alarm == expected.alarm
+      expect status?.alarm == expected.alarm and status?.is_waiting == expected.is_waiting
+      expect status?.left_in_step == expected.left_in_step
     }
   }
 }

@@ -5,28 +5,63 @@ import fermenter { Controller, Settings, Step }
 type Level = Int where 0 <= it <= 12
 type Reading = Int where -2 <= it <= 14
 type Few = Int where 0 <= it <= 4
+type Minutes = Int where 0 <= it <= 12
+type Offset = Int where -3 <= it <= 3
+type Kind = hold | ramp_to(Level) | soak(Minutes)
 
-data Leg { from: Level, to: Level?, minutes: Few }
-data Tick { minutes_later: Few, reading: Reading? }
+// Readings that are `near` the setpoint, or `steady` on it, let soaks end. A `reload` has the
+// minutes elapsed, and is followed by a tick.
+type Probe = silent | reads(Reading) | near(Offset)
+type Action = tick(Probe) | steady | reload(Minutes, Probe)
+
+data Leg { from: Level, kind: Kind, minutes: Few }
+data Tick { minutes_later: Few, action: Action }
 data Knobs { off_minutes: Few, hysteresis: Few, band: Few, alarm_minutes: Few }
-data Past { minute: Int, heater: Bool, cooler: Bool, is_outside: Bool }
+
+// `loads` is how many loads came before this tick, and `soak` is the one that it reported.
+data Past {
+  minute: Int,
+  heater: Bool = false,
+  cooler: Bool = false,
+  is_outside: Bool = false,
+  loads: Int = 0,
+  soak: Int? = none,
+  is_there: Bool = false,
+}
+
+fn Leg.to(self) -> Level {
+  if @kind is :ramp_to(to) { to } else { @from }
+}
+
+// A soak of no duration is refused, which soak.tests covers.
+fn Leg.length(self) -> Int {
+  if @kind is :soak(_) { @minutes + 1 } else { @minutes }
+}
 
 // The step and the setpoint for each minute of a profile.
 fn timetable(legs: [Leg]) -> List<(Int, Int)> {
   var rows = List<(Int, Int)>()
   for index, leg in legs {
-    rise = (leg.to else leg.from) - leg.from
-    for minute in 0..leg.minutes { rows.push((index, leg.from + rise * minute / leg.minutes)) }
+    rise = leg.to() - leg.from
+    for minute in 0..leg.length() { rows.push((index, leg.from + rise * minute / leg.length())) }
   }
 
   rows
 }
 
 fn as_step(leg: Leg) -> Step {
-  match leg.to {
-    some(to) => :ramp(leg.from, to, leg.minutes * 1m)
-    none => :hold(leg.from, leg.minutes * 1m)
+  length = leg.length() * 1m
+  match leg.kind {
+    :hold => :hold(leg.from, length)
+    :ramp_to(to) => :ramp(leg.from, to, length)
+    :soak(travel) => :soak(leg.from, length, travel * 1m)
   }
+}
+
+// The index of the soak that this minute of the profile is in.
+fn soak_at(legs: [Leg], rows: [(Int, Int)], elapsed: Int) -> Int? {
+  index = try rows.get(elapsed)?.0
+  if legs[index].kind is :soak(_) { index } else { none }
 }
 
 // The minute of the tick after the latest one that matches, or of the first tick if none does.
@@ -42,7 +77,7 @@ test "the controller agrees with the model" (
 ) {
   legs = [first] + rest
   rows = timetable(legs)
-  last_leg = legs[legs.size - 1]
+  last_temperature = legs[legs.size - 1].to()
   settings = Settings {
     sensor_min: 0,
     sensor_max: 12,
@@ -56,22 +91,56 @@ test "the controller agrees with the model" (
   var controller = Controller.new(settings, legs.map(as_step), start)
 
   // The compressor is taken to have run until start-up.
-  var history: List<Past> = [
-    Past { minute: 0, heater: false, cooler: true, is_outside: false },
-    Past { minute: 0, heater: false, cooler: false, is_outside: false },
-  ]
+  var history: List<Past> = [Past { minute: 0, cooler: true }, Past { minute: 0 }]
+  var elapsed = 0, loaded_at = 0, loads = 0
 
   for tick in ticks {
     before = history[history.size - 1]
     minute = before.minute + tick.minutes_later
-    status = controller.step(start + minute * 1m, tick.reading)
+    if tick.action is :reload(resumed, _) {
+      controller.load(legs.map(as_step), start + before.minute * 1m, resumed * 1m)
+      elapsed = resumed
+      loaded_at = resumed
+      loads += 1
+    }
 
-    setpoint = rows.get(minute)?.1 else (last_leg.to else last_leg.from)
-    expect status.setpoint == setpoint and status.step == rows.get(minute)?.0
+    aim = rows.get(elapsed)?.1 else last_temperature
+    given: Int? = match tick.action {
+      :tick(probe) | :reload(_, probe) => match probe {
+        :silent => none
+        :reads(tenths) => tenths
+        :near(offset) => aim + offset
+      }
+      :steady => aim
+    }
 
-    reading = tick.reading else -1
+    status = controller.step(start + minute * 1m, given)
+    reading = given else -1
     is_usable = 0 <= reading <= 12
+
+    // Each minute counts unless it's in a soak that these two ticks didn't both find the beer at.
+    for _ in 0..tick.minutes_later {
+      if soak_at(legs, rows, elapsed) is some(index) {
+        was_there = before.soak == index and before.is_there and before.loads == loads
+        if not (was_there and is_usable and (reading - legs[index].from).abs() <= knobs.band) {
+          break
+        }
+      }
+
+      elapsed += 1
+    }
+
+    setpoint = rows.get(elapsed)?.1 else last_temperature
+    step = rows.get(elapsed)?.0
+    expect status.setpoint == setpoint and status.step == step and status.elapsed == elapsed * 1m
+    expect status.left_in_step
+      == step.map(index => rows[elapsed..].count(row => row.0 == index) * 1m)
+
     error = reading - setpoint
+    soak = soak_at(legs, rows, elapsed)
+    is_there = is_usable and error.abs() <= knobs.band
+    expect status.is_waiting == (soak is not none and not is_there)
+
     heater = is_usable and (error < -knobs.hysteresis or (before.heater and error < 0))
     is_warm = is_usable and (error > knobs.hysteresis or (before.cooler and error > 0))
     wait = match minute_after_last(history, past => past.cooler) {
@@ -83,8 +152,16 @@ test "the controller agrees with the model" (
     expect status.heater == heater and status.cooler == cooler
     expect status.cooling_wait == if is_warm and wait > 0 { some(wait * 1m) } else { none }
 
-    is_outside = not is_usable or error.abs() > knobs.band
-    history.push(Past { minute, heater, cooler, is_outside })
+    var now = Past { minute, heater, cooler, is_outside: not is_there, loads, soak, is_there }
+    if soak is some(index) and legs[index].kind is :soak(travel) and rows[loaded_at].0 != index {
+      in_soak = history.filter(past => past.soak == soak and past.loads == loads) + [now]
+      if minute - in_soak[0].minute < travel and not in_soak.any(past => past.is_there) {
+        ends = [legs[index - 1].to(), setpoint].sorted()
+        now.is_outside = not (is_usable and ends[0] - knobs.band <= reading <= ends[1] + knobs.band)
+      }
+    }
+
+    history.push(now)
     left_at = minute_after_last(history, past => not past.is_outside)
     if left_at is some(since) and minute - since >= knobs.alarm_minutes {
       expect status.alarm

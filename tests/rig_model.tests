@@ -11,14 +11,19 @@ type Level = Int where 0 <= it <= 9
 type Few = Int where 0 <= it <= 4
 type Action = tick(Level) | silent_tick | load(Plan) | switch_off_and_tick
 
-data Plan { from: Level, to: Level, minutes: Few, elapsed_minutes: Few }
+data Plan { from: Level, to: Level, minutes: Few, elapsed_minutes: Few, travel_minutes: Few? }
 data Knobs { off_minutes: Few, hysteresis: Few, band: Few, alarm_minutes: Few }
 
-fn Plan.steps(self) -> List<Step> { [:hold(@from, 2m), :ramp(@from, @to, @minutes * 1m)] }
+fn Plan.steps(self) -> List<Step> {
+  var steps: List<Step> = [:hold(@from, 2m), :ramp(@from, @to, @minutes * 1m)]
+  if @travel_minutes is some(travel) { steps.push(:soak(@from, 3m, travel * 1m)) }
+  steps
+}
 
 test "a rig with a working board agrees with a bare controller" (
   knobs: Knobs,
   resumed_minutes: Few,
+  has_soak: Bool,
   actions: List<(Few, Action)>,
 ) {
   sim.set_max_delay(0ms)
@@ -31,7 +36,8 @@ test "a rig with a working board agrees with a bare controller" (
     alarm_after: knobs.alarm_minutes * 1m,
   }
 
-  steps: List<Step> = [:hold(4, 3m), :ramp(2, 6, 8m)]
+  var steps: List<Step> = [:hold(4, 3m), :ramp(2, 6, 8m)]
+  if has_soak { steps.insert(1, :soak(3, 5m, 4m)) }
   var rig = Rig.new(settings, steps, resumed_minutes * 1m)
   var controller = Controller.new(settings, steps, Clock.monotonic(), resumed_minutes * 1m)
 
