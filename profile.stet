@@ -74,10 +74,14 @@ pub fn advance(steps: [Step], elapsed: Span, target: Target, time: Span) -> Span
 
   claim advances_to(steps, elapsed, time, result)
 
+  proof starts_are_in_order(steps)
   end = elapsed + time
   running = target.step else return end
   var start = elapsed + (target.left else never)
   for index in running + 1..steps.size {
+    invariant start.micros() == min(micros_of(steps[..index]), 1 << 60)
+    invariant every i in running + 1..index { steps[i] is not :soak(_, _, _) }
+
     if start >= end { break }
     if steps[index] is :soak(_, _, _) { return start }
     start += steps[index].duration()
@@ -109,6 +113,13 @@ pub spec fn micros_of(steps: [Step]) -> Int {
     :ramp(_, _, duration) => duration.micros()
     :soak(_, duration, _) => duration.micros()
   })
+}
+
+// No step starts before an earlier one.
+pub proof fn starts_are_in_order(steps: [Step]) {
+  claim every later in 0..=steps.size {
+    every earlier in 0..=later { micros_of(steps[..earlier]) <= micros_of(steps[..later]) }
+  }
 }
 
 // The temperature that a step ends at.

@@ -1,6 +1,7 @@
 // Proves the off-time and alarm rules for a whole run, in terms of what the controller's user sees.
 // Nothing imports this file.
-import ./fermenter { Controller, Settings, Span, Step }
+import ./fermenter { Controller, Settings, Span, Step, Tenths }
+import ./profile
 
 pub type Event = tick(MonotonicTime, Int?) | load(List<Step>, MonotonicTime, Span)
 
@@ -72,13 +73,25 @@ spec fn starts_rested(outputs: [Output], min_off_time: Span) -> Bool {
   }
 }
 
-pub data Check { time: MonotonicTime, reading: Int?, setpoint: Int, has_alarm: Bool }
+// A soak that the profile ran into from an earlier step. `from` is where the step before it ends,
+// and `since` is the first tick that reported it.
+pub data Approach { from: Int, since: MonotonicTime, travel_time: Span }
+
+// A check has an `approach` if it reported such a soak, and no tick has found the beer there yet.
+pub data Check {
+  time: MonotonicTime,
+  reading: Int?,
+  setpoint: Tenths,
+  has_alarm: Bool,
+  approach: Approach?,
+}
 
 // Returns what each tick read and asked for, and whether it raised the alarm.
 pub fn watch(
   settings: Settings,
   steps: [Step],
   start: MonotonicTime,
+  resumed_at: Span,
   events: [Event],
 ) -> List<Check> {
   // The alarm is on just when every tick has found the beer outside its band, going back to one
@@ -89,8 +102,9 @@ pub fn watch(
 
   claim if succeeds { result.size == events.count(event => event is :tick(_, _)) }
 
-  var controller = Controller.new(settings, steps, start)
+  var controller = Controller.new(settings, steps, start, resumed_at)
   var checks = List<Check>()
+  var running = profile.target_at(steps, resumed_at).step, approach: Approach? = none
 
   // The first of the latest checks that are all outside the band.
   spec var first = 0
@@ -102,32 +116,75 @@ pub fn watch(
       not is_inside(settings, checks[at]) and checks[first].time <= checks[at].time
     }
 
+    invariant controller.settings == settings and running == controller.target.step
+    invariant if approach is not none {
+      running is some(index) and controller.steps[index] is :soak(_, _, _)
+    }
+
+    invariant if approach is some(way) and controller.time - way.since < way.travel_time {
+      controller.trip is some(trip)
+        and trip.from == way.from
+        and trip.since == way.since
+        and trip.travel_time == way.travel_time
+    } else {
+      controller.trip is none
+    }
+
     invariant controller.outside_since
       == if first < checks.size { some(checks[first].time) } else { none }
 
     match event {
       :tick(now, reading) => {
         status = controller.step(now, reading)
+        if status.step != running {
+          approach = approach_to(controller.steps, status.step, controller.time)
+        }
+
+        if is_at(settings, reading, status.setpoint) { approach = none }
+        running = status.step
         checks.push(Check {
           time: controller.time,
           reading,
           setpoint: status.setpoint,
           has_alarm: status.alarm is not none,
+          approach,
         })
 
         spec first = if is_inside(settings, checks[checks.size - 1]) { checks.size } else { first }
       }
-      :load(next, now, elapsed) => controller.load(next, now, elapsed) catch _ { continue }
+      :load(next, now, elapsed) => {
+        controller.load(next, now, elapsed) catch _ { continue }
+        running = profile.target_at(next, elapsed).step
+        approach = none
+      }
     }
   }
 
   checks
 }
 
+fn approach_to(steps: [Step], step: Size?, since: MonotonicTime) -> Approach? {
+  index = try step
+  :soak(_, _, travel_time) = steps[index] else return none
+  Approach { from: steps[index - 1].end_temperature(), since, travel_time }
+}
+
+// Whether a reading is usable, and within the band of a temperature.
+fn is_at(settings: Settings, reading: Int?, temperature: Tenths) -> Bool {
+  reading is some(tenths)
+    and settings.sensor_min <= tenths <= settings.sensor_max
+    and temperature - settings.band <= tenths <= temperature + settings.band
+}
+
 spec fn is_inside(settings: Settings, check: Check) -> Bool {
   check.reading is some(tenths)
     and settings.sensor_min <= tenths <= settings.sensor_max
-    and (tenths - check.setpoint).abs() <= settings.band
+    and if check.approach is some(way) and check.time - way.since < way.travel_time {
+      min(way.from, check.setpoint) - settings.band <= tenths
+        and tenths <= max(way.from, check.setpoint) + settings.band
+    } else {
+      (tenths - check.setpoint).abs() <= settings.band
+    }
 }
 
 spec fn is_overdue(settings: Settings, checks: [Check], at: Int) -> Bool {
