@@ -1,7 +1,7 @@
-// Proves the off-time and alarm rules for a whole run, in terms of what the controller's user sees.
-// Nothing imports this file.
+// Proves the off-time, alarm and soak rules for a whole run, in terms of what the controller's user
+// sees. Nothing imports this file.
 import ./fermenter { Controller, Settings, Span, Step, Tenths }
-import ./profile
+import ./profile { micros_of }
 
 pub type Event = tick(MonotonicTime, Int?) | load(List<Step>, MonotonicTime, Span)
 
@@ -100,6 +100,19 @@ pub fn watch(
     every at in 0..result.size { result[at].has_alarm == is_overdue(settings, result, at) }
   }
 
+  // Beer that never gets there has its alarm put off by no more than the travel time, and a dead
+  // probe's isn't put off at all.
+  claim if succeeds {
+    every at in 0..result.size {
+      every since in 0..=at {
+        if result[at].time - result[since].time >= settings.alarm_after
+            and every between in since..=at { has_no_excuse(settings, result[between]) } {
+          result[at].has_alarm
+        }
+      }
+    }
+  }
+
   claim if succeeds { result.size == events.count(event => event is :tick(_, _)) }
 
   var controller = Controller.new(settings, steps, start, resumed_at)
@@ -187,9 +200,95 @@ spec fn is_inside(settings: Settings, check: Check) -> Bool {
     }
 }
 
+// Whether the beer is unmeasured, or isn't at the setpoint and has no travel time left.
+spec fn has_no_excuse(settings: Settings, check: Check) -> Bool {
+  tenths = check.reading else return true
+  if tenths < settings.sensor_min or tenths > settings.sensor_max { return true }
+  (tenths - check.setpoint).abs() > settings.band
+    and if check.approach is some(way) { check.time - way.since >= way.travel_time }
+}
+
 spec fn is_overdue(settings: Settings, checks: [Check], at: Int) -> Bool {
   0 <= at < checks.size and any since in 0..=at {
     checks[at].time - checks[since].time >= settings.alarm_after
       and every between in since..=at { not is_inside(settings, checks[between]) }
   }
+}
+
+pub data Sample { time: MonotonicTime, reading: Int?, step: Size? }
+
+// The profile that was last started or loaded, how far in that was, and the ticks since.
+pub data Batch { steps: List<Step>, resumed_at: Span, samples: List<Sample> }
+
+pub fn brew(
+  settings: Settings,
+  steps: [Step],
+  start: MonotonicTime,
+  resumed_at: Span,
+  events: [Event],
+  soak: Size,
+) -> Batch {
+  // Whichever step `soak` is the index of, if it's a soak then it doesn't end until the beer has
+  // been measured at its temperature for all the time that it had left.
+  claim if succeeds
+      and soak < result.steps.size
+      and result.steps[soak] is :soak(temperature, _, _)
+      and result.samples.last() is some(latest)
+      and (latest.step else result.steps.size) > soak {
+    micros_at(settings, result.samples, soak, temperature)
+      >= micros_of(result.steps[..=soak])
+        - max(micros_of(result.steps[..soak]), result.resumed_at.micros())
+  }
+
+  var controller = Controller.new(settings, steps, start, resumed_at)
+  var batch = Batch { steps: copy steps, resumed_at, samples: [] }
+  for event in events {
+    invariant controller.settings == settings and controller.steps == batch.steps
+    invariant if batch.samples.last() is some(latest) {
+      latest.time == controller.time and latest.step == controller.target.step
+    }
+
+    invariant if controller.was_there {
+      batch.samples.last() is some(latest)
+        and is_at(settings, latest.reading, controller.target.setpoint)
+    }
+
+    invariant if soak < batch.steps.size and batch.steps[soak] is :soak(temperature, _, _) {
+      micros_at(settings, batch.samples, soak, temperature)
+        >= min(micros_of(batch.steps[..=soak]), controller.elapsed.micros())
+          - max(micros_of(batch.steps[..soak]), batch.resumed_at.micros())
+    }
+
+    proof profile.starts_are_in_order(batch.steps)
+    match event {
+      :tick(now, reading) => {
+        status = controller.step(now, reading)
+        batch.samples.push(Sample { time: controller.time, reading, step: status.step })
+      }
+      :load(next, now, elapsed) => {
+        controller.load(next, now, elapsed) catch _ { continue }
+        batch = Batch { steps: next, resumed_at: elapsed, samples: [] }
+      }
+    }
+  }
+
+  proof profile.starts_are_in_order(batch.steps)
+  batch
+}
+
+// The time between successive ticks that both read this temperature, where the first reported the
+// soak.
+spec fn micros_at(settings: Settings, samples: [Sample], soak: Int, temperature: Tenths) -> Int {
+  claim result >= 0
+
+  if samples.size < 2 { return 0 }
+  first = samples[samples.size - 2]
+  second = samples[samples.size - 1]
+  counts = first.step is some(index)
+    and index == soak
+    and first.time <= second.time
+    and is_at(settings, first.reading, temperature)
+    and is_at(settings, second.reading, temperature)
+  micros_at(settings, samples[..samples.size - 1], soak, temperature)
+    + if counts { (second.time - first.time).micros() } else { 0 }
 }
