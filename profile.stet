@@ -80,7 +80,6 @@ pub fn advance(steps: [Step], elapsed: Span, target: Target, time: Span) -> Span
   var start = elapsed + (target.left else never)
   for index in running + 1..steps.size {
     invariant start.micros() == min(micros_of(steps[..index]), 1 << 60)
-    invariant every i in running + 1..index { steps[i] is not :soak(_, _, _) }
 
     if start >= end { break }
     if steps[index] is :soak(_, _, _) { return start }
