@@ -28,5 +28,5 @@
 - Switching a Rig off, or a missed command, doesn't pause the profile or the alarm's delay. Heating and cooling then only start again beyond the hysteresis.
 - `switch_off` begins with the relay that was last switched on, so that the other can't hold it up. If neither has been, it begins with the heater.
 - If the board misses a command at a tick that would have started the cooler, the off-time starts again.
-- A soak of no duration is refused. A refusal names the first step at fault, and its temperature before its duration.
+- A refusal names the first step at fault, and its temperature before its duration.
 - A profile that's refused leaves the old one running, with a soak's count and travel time as they were.

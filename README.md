@@ -1,5 +1,5 @@
 # fermenter
-A Stet package that takes a fermenter through a schedule of holds and ramps, by switching a heater and a cooler. It keeps the compressor off for a minimum time after each stop, and reports the running step and any beer that stays outside its band.
+A Stet package that takes a fermenter through a schedule of holds, ramps and soaks, by switching a heater and a cooler. It keeps the compressor off for a minimum time after each stop, and reports the running step and any beer that stays outside its band.
 
 Add it to your program with `stet add FOLDER brew/fermenter`, where FOLDER is this one. demo/main.stet is a whole program to start from, which `stet run demo/main.stet` builds and runs.
 
@@ -25,7 +25,7 @@ test "warm beer is cooled once the compressor has rested" {
 | `sensor_min`, `sensor_max` | The sensor's range, including both ends. Any other reading, or `none`, turns both relays off. |
 | `min_off_time` | How long the compressor stays off after a stop. Start-up counts as one. |
 | `hysteresis` (3) | Heating or cooling starts further than this from the setpoint, and ends at the setpoint. |
-| `band` (10), `alarm_after` (30m) | The alarm is on once the beer has been further than `band` from the setpoint, or unmeasured, for this long. |
+| `band` (10), `alarm_after` (30m) | The alarm is on once the beer has been further than `band` from the setpoint, or unmeasured, for this long. A soak's travel time stretches the band, as below. |
 
 | Status | What it is |
 |-|-|
@@ -34,10 +34,48 @@ test "warm beer is cooled once the compressor has rested" {
 | `temperature`, `setpoint` | The reading, if it was usable, and what the profile asks for. |
 | `step` | The running step's index, from 0. After the last step it's `none`, and the last temperature is held. |
 | `left_in_step` | The time that the running step still has to count, or `none` after the last step. |
-| `elapsed` | How far into the profile this tick is. |
+| `is_waiting` | Whether a soak is running and the beer isn't at its temperature. |
+| `elapsed` | How far into the profile this tick is. It leaves out the time that a soak didn't count. |
 | `alarm` | `:too_warm`, `:too_cold`, `:no_reading` or `none`. |
 
-`load` replaces the profile, and keeps the off-time and the alarm's delay running. To carry on after a restart, save `status.elapsed` and pass it to `new` or `load` as `elapsed`. Both refuse a profile that's empty, or has a temperature outside the sensor's range.
+`load` replaces the profile, and keeps the off-time and the alarm's delay running. To carry on after a restart, save `status.elapsed` and pass it to `new` or `load` as `elapsed`. Both refuse a profile that's empty, or has a temperature outside the sensor's range or a soak of no duration.
+
+## Soaks
+Holds and ramps go by the clock. `:soak(temperature, duration, travel_time)` sets the relays as a hold does, but its time only counts while the beer is *there*, which means that the reading is usable and within `band` of that temperature. This cold crash is cold for a full 48 hours, and the beer gets 30 hours to cool:
+
+```stet
+import brew/fermenter { Controller, Settings, Step }
+
+const settings = Settings { sensor_min: -550, sensor_max: 1250, min_off_time: 5m }
+const crash: List<Step> = [:hold(200, 48h), :soak(20, 48h, 30h), :hold(60, 24h)]
+
+test "a cold crash counts from when the beer is cold" {
+  start = Clock.monotonic()
+  var controller = Controller.new(settings, crash, start)
+  expect controller.step(start + 48h, 200).is_waiting
+  expect controller.step(start + 60h, 110).alarm is none
+  expect controller.step(start + 73h, 30).left_in_step == 48h
+  expect controller.step(start + 74h, 25).left_in_step == 47h
+}
+
+test "a brewer moves on from a soak that the beer can't reach" {
+  start = Clock.monotonic()
+  var controller = Controller.new(settings, crash, start)
+  now = start + 100h
+  status = controller.step(now, 55)
+  if status.is_waiting and status.left_in_step is some(left) {
+    controller.load(crash, now, elapsed: status.elapsed + left)
+  }
+
+  expect controller.step(now, 55).step == 2
+}
+```
+
+**Counting.** The time between two ticks counts if the first reported the soak, the beer was there at both, and no profile was loaded between them. Otherwise the profile stands still, without limit, and keeps what it has counted. Time that's left over when a step ends carries into the following ones, but stops at the start of the next soak.
+
+**The alarm.** When the profile runs into a soak from an earlier step, the beer is *on its way*, from the first tick that reports the soak. That ends for good at the first tick that finds the beer there, or that's at least the travel time later. Until then, the alarm's band covers everything from the end temperature of the step before to the soak's, plus `band` on each side. Any other reading, or none, raises the alarm as usual. A profile that's started or loaded in a soak, even at its first instant, gets no travel time for it.
+
+**Moving on.** To skip the rest of a soak, load the same profile with `elapsed` at the soak's end, as above. A Rig's `load` does the same. If the next step is a soak too, it gets no travel time. If there's no next step, the soak's temperature is still held, so load a profile with one that the beer can reach.
 
 ## Driving hardware
 A `Rig` also does the reading and switching, through the ports `Probe` and `Relays`. It switches one relay off before the other goes on, and counts the off-time from when the board confirms the stop. If the board misses a command, `tick` tries to switch both relays off, and then fails. Each device gets 5 seconds to answer.
@@ -124,16 +162,18 @@ The fake can also have a faulty probe or a stuck relay, and it lists each switch
 For a Controller, with any settings, profile, times and readings:
 - No step has both the heater and the cooler on.
 - Over any run of steps and loads, the cooler never starts within the minimum off-time of a stop or of start-up. That goes by the times given for the stop and the start, and a wrong time in another call can't shorten it. `cooling_wait` is what's left of that time.
-- During a ramp, the setpoint is between its start and end temperatures, and on the straight line or less than a tenth behind it. The step that's reported is the one that the elapsed time falls in, and after the last one its end temperature is held.
+- During a ramp, the setpoint is between its start and end temperatures, and on the straight line or less than a tenth behind it. The step that's reported is the one that the elapsed time falls in, and after the last one its end temperature is held. `left_in_step` is the time to that step's end.
+- The elapsed time follows the clock, except that it stops at the start of each soak, and only moves on from within one when two successive ticks, with no load between them, find the beer there. `is_waiting` is true just when a soak is running and the beer isn't there.
+- Over any run of steps and loads, a soak never ends until the beer has been measured at its temperature for all the time that it had left when the profile was started or loaded. The time between two such readings counts as measured, however long it is.
 - A reading that's missing or outside the sensor's range turns both relays off.
 - The heater is only on below the setpoint, and the cooler only above it. Each does come on beyond the hysteresis, and only the off-time delays that.
-- Over any run of steps and loads, the alarm is on just when every step, back to one that's at least `alarm_after` ago, has found the beer outside its band or unmeasured.
-- A profile is refused just when it's empty or has a temperature outside the sensor's range, and that changes nothing.
+- Over any run of steps and loads, the alarm is on just when every step, back to one that's at least `alarm_after` ago, has found the beer outside its band or unmeasured. The band is stretched just while the beer is on its way to a soak. So if the beer never gets there, the alarm's delay starts no later than the first tick after the travel time has run out, and a dead probe's isn't put off at all.
+- A profile is refused just when it's empty, or has a temperature outside the sensor's range or a soak of no duration, and that changes nothing.
 
 For each call on a Rig, whatever the probe and the board answer:
-- `new` and `load` put the profile `elapsed` in, as of that call.
+- `new` and `load` put the profile `elapsed` in, as of that call, with no travel time for a soak that it's in.
 - `tick` takes one step of the Rig's Controller, with the probe's answer and the time after it. Any status that it returns is that step's, and the board has confirmed both of its relay states. `last_status` is that step's too, even if the tick fails.
-- `load`, `switch_off` and a failing board never restart the alarm's delay. Only `load` changes the profile or sets its time back. After `switch_off`, heating has to start afresh, beyond the hysteresis.
+- `load`, `switch_off` and a failing board never restart the alarm's delay. `switch_off` and a failing board don't affect a soak's count or travel time. Only `load` changes the profile or sets its time back. After `switch_off`, heating has to start afresh, beyond the hysteresis.
 - A relay is only switched on if the step asked for it, after a reading in the sensor's range, and right after the board has confirmed that the other is off.
 - Every command to stop the cooler is recorded, and the off-time counts from a time that's read after the board has confirmed the stop. The cooler isn't switched on again until that's over.
 - A tick that works leaves a running cooler recorded as running. An off-time that's under way is never restarted before a step has asked for the cooler.

@@ -7,7 +7,7 @@ from pathlib import Path
 
 package = Path.cwd()
 readme = (package / "README.md").read_text()
-stepping, program, profile_test = re.findall(r"```stet\n(.*?)```", readme, re.DOTALL)
+stepping, soaks, program, profile_test = re.findall(r"```stet\n(.*?)```", readme, re.DOTALL)
 
 stuck_relay_test = """
 test "the program logs the alarm while a relay is stuck" with fermenter {
@@ -38,6 +38,7 @@ with tempfile.TemporaryDirectory() as folder:
 
     imports = "import brew/fermenter { Relays }\nimport system { FakeLog }\n"
     (app / "src/stepping.tests").write_text(stepping)
+    (app / "src/soaks.tests").write_text(soaks)
     (app / "src/main.stet").write_text(program)
     (app / "src/main.tests").write_text(imports + profile_test + stuck_relay_test)
     stet("test")
