@@ -177,6 +177,10 @@ pub fn watch(
 }
 
 fn approach_to(steps: [Step], step: Size?, since: MonotonicTime) -> Approach? {
+  proved require if step is some(index) { 0 < index < steps.size }
+
+  claim never panics
+
   index = try step
   :soak(_, _, travel_time) = steps[index] else return none
   Approach { from: steps[index - 1].end_temperature(), since, travel_time }
@@ -238,6 +242,10 @@ pub fn brew(
     micros_at(settings, result.samples, soak, temperature)
       >= micros_of(result.steps[..=soak])
         - max(micros_of(result.steps[..soak]), result.resumed_at.micros())
+  }
+
+  claim if succeeds and every event in events { event is :tick(_, _) } {
+    result.steps == steps and result.resumed_at == resumed_at and result.samples.size == events.size
   }
 
   var controller = Controller.new(settings, steps, start, resumed_at)
