@@ -2,12 +2,14 @@
 import ./units { Span }
 
 // `stopping` is for a compressor that should be off, until a relay board confirms that it is.
-pub type Compressor = running | stopping | stopped_at(MonotonicTime)
+pub type Compressor = running_since(MonotonicTime) | stopping | stopped_at(MonotonicTime)
+
+pub fn Compressor.is_running(self) -> Bool { self is :running_since(_) }
 
 // How much longer a call for cooling would have to wait.
 pub fn Compressor.wait_left(self, now: MonotonicTime, min_off_time: Span) -> Span {
   match self {
-    :running => 0s
+    :running_since(_) => 0s
     :stopping => min_off_time
     :stopped_at(stop) => max(min_off_time - (now - stop), 0s)
   }
@@ -24,8 +26,10 @@ pub fn Compressor.switch(
   min_off_time: Span,
 ) {
   match self {
-    :running => if not is_wanted { self = :stopped_at(latest) }
+    :running_since(_) => if not is_wanted { self = :stopped_at(latest) }
     :stopping => {}
-    :stopped_at(_) => if is_wanted and @wait_left(now, min_off_time) == 0s { self = :running }
+    :stopped_at(_) => if is_wanted and @wait_left(now, min_off_time) == 0s {
+      self = :running_since(now)
+    }
   }
 }

@@ -100,7 +100,7 @@ pub unique type Controller {
   internal readonly trip: Trip? = none,
 }
   claim @steps.size > 0 and @target == profile.target_at(@steps, @elapsed)
-  claim not (@is_heating and @compressor is :running)
+  claim not (@is_heating and @compressor is :running_since(_))
 
 // Starts a profile at `now`, with both relays off. That counts as a stop of the compressor, which
 // may have been running until a moment ago, as it would after a power cut. To carry on partway
@@ -173,15 +173,15 @@ pub fn Controller.step(edit self, now: MonotonicTime, reading: Int?) -> Status {
     result.temperature is none and not result.heater and not result.cooler
   }
 
-  // The cooler never starts within the off-time of its last stop, and each stop is recorded.
+  // The cooler never starts within the off-time of its last stop, and each change is recorded.
   claim if result.cooler { has_rested(old @compressor, now, @settings.min_off_time) }
   claim @compressor
-    == if result.cooler {
-      :running
-    } else if old @compressor is :running {
-      :stopped_at(@time)
-    } else {
+    == if result.cooler == (old @compressor is :running_since(_)) {
       old @compressor
+    } else if result.cooler {
+      :running_since(now)
+    } else {
+      :stopped_at(@time)
     }
 
   // The beer is never driven away from the setpoint.
@@ -193,7 +193,7 @@ pub fn Controller.step(edit self, now: MonotonicTime, reading: Int?) -> Status {
     and result.setpoint - tenths > if old @is_heating { 0 } else { old @settings.hysteresis }
   spec needs_cooling = result.temperature is some(tenths)
     and tenths - result.setpoint
-      > if old @compressor is :running { 0 } else { old @settings.hysteresis }
+      > if old @compressor is :running_since(_) { 0 } else { old @settings.hysteresis }
 
   claim result.heater == needs_heat and @is_heating == result.heater
   claim result.cooler
@@ -295,8 +295,8 @@ pub fn Controller.step(edit self, now: MonotonicTime, reading: Int?) -> Status {
 
   Status {
     heater: @is_heating,
-    cooler: @compressor is :running,
-    cooling_wait: if demand is :cool and @compressor is not :running { wait } else { none },
+    cooler: @compressor.is_running(),
+    cooling_wait: if demand is :cool and not @compressor.is_running() { wait } else { none },
     temperature,
     setpoint: target.setpoint,
     step: target.step,
@@ -331,7 +331,7 @@ fn Controller.is_there(self, temperature: Tenths?) -> Bool {
 }
 
 fn Controller.running(self) -> thermostat.Demand {
-  if @is_heating { :heat } else if @compressor is :running { :cool } else { :idle }
+  if @is_heating { :heat } else if @compressor.is_running() { :cool } else { :idle }
 }
 
 fn Controller.watch_band(edit self, temperature: Tenths?, setpoint: Tenths) -> Alarm? {
@@ -423,7 +423,7 @@ spec fn differs_only_in_profile(a: Controller, b: Controller) -> Bool {
 
 spec fn has_rested(before: Compressor, now: MonotonicTime, min_off_time: Span) -> Bool {
   match before {
-    :running => true
+    :running_since(_) => true
     :stopping => false
     :stopped_at(stop) => now - stop >= min_off_time
   }

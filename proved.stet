@@ -25,12 +25,12 @@ pub fn run(
   var outputs: List<Output> = [Output { given: start, time: start, cooler: false }]
   for event in events {
     invariant outputs.size > 0
-      and outputs[outputs.size - 1].cooler == (controller.compressor is :running)
+      and outputs[outputs.size - 1].cooler == (controller.compressor is :running_since(_))
     invariant every at in 0..outputs.size { outputs[at].given <= outputs[at].time }
     invariant every stop in 0..outputs.size {
       if is_stop(outputs, stop) {
         match controller.compressor {
-          :running => controller.time - outputs[stop].time >= settings.min_off_time
+          :running_since(_) => controller.time - outputs[stop].time >= settings.min_off_time
           :stopping => true
           :stopped_at(latest) => outputs[stop].time <= latest
         }

@@ -158,7 +158,10 @@ pub fn Rig.tick(edit self) -> Status fails RelayFault uses Probe, Relays, Clock 
 
   // The rig doesn't hold cooling up. A cooler that's on is still running at the next tick, and one
   // that's left off keeps the time of its stop.
-  claim if succeeds { result.cooler == (@controller.compressor is :running) }
+  claim if succeeds {
+    result.cooler == (@controller.compressor is :running_since(_))
+  }
+
   claim if old @controller.compressor is :stopped_at(_) {
     last Controller.step returned status
       and (status.cooler or @controller.compressor == old @controller.compressor)
@@ -182,7 +185,7 @@ pub fn Rig.tick(edit self) -> Status fails RelayFault uses Probe, Relays, Clock 
   claim @controller.settings == old @controller.settings
 
   reading = if Probe.read() is :tenths(tenths) { some(tenths) } else { none }
-  was_running = @controller.compressor is :running
+  was_running = @controller.compressor.is_running()
   status = @controller.step(Clock.monotonic(), reading)
   @last_status = status
   if was_running and not status.cooler { @controller.compressor = :stopping }
@@ -252,7 +255,7 @@ fn Rig.stop_cooler(edit self) -> Bool {
     @controller.compressor is :stopping
   }
 
-  if @controller.compressor is :running { @controller.compressor = :stopping }
+  if @controller.compressor.is_running() { @controller.compressor = :stopping }
   if not set_relay(:cooler, false) { return false }
   if @controller.compressor is :stopping { @controller.compressor = :stopped_at(Clock.monotonic()) }
   true
@@ -269,8 +272,8 @@ spec fn Status.is_on(self, relay: Relay) -> Bool {
 spec fn tracks_cooler(was: Compressor, now: Compressor) -> Bool {
   match now {
     // No stop goes unrecorded.
-    :running => Relays.set(:cooler, false) never called
-      and (was is :running or Relays.set(:cooler, true) returned :done)
+    :running_since(_) => Relays.set(:cooler, false) never called
+      and (was is :running_since(_) or Relays.set(:cooler, true) returned :done)
     :stopping => Relays.set(:cooler, false) never returned :done
     // A stop is timed after the board has confirmed it, and after any command to start.
     :stopped_at(stop) => (now == was or confirmed_stop_before(stop))
