@@ -1,4 +1,4 @@
-// Keeps the compressor off for its minimum time after each stop.
+// Times the compressor's minimum run after each start, and its off-time after each stop.
 import ./units { Span }
 
 // `stopping` is for a compressor that should be off, until a relay board confirms that it is.
@@ -15,9 +15,21 @@ pub fn Compressor.wait_left(self, now: MonotonicTime, min_off_time: Span) -> Spa
   }
 }
 
+// Whether it's in its minimum run. If `now` is behind the `latest` time that's been seen, the clock
+// has been wrong, and waiting for it to end the run could freeze the beer.
+pub fn Compressor.must_keep_running(
+  self,
+  now: MonotonicTime,
+  latest: MonotonicTime,
+  min_run_time: Span,
+) -> Bool {
+  self is :running_since(start) and now >= latest and now - start < min_run_time
+}
+
 // Stops at once when cooling isn't wanted, and starts when it's wanted and the wait is over.
 // If `now` is behind the `latest` time that's been seen, either could be the wrong one. So a stop
-// goes by the later and a start by the earlier, and neither can shorten the off-time.
+// goes by the later and a start by the earlier, and neither can shorten the off-time or lengthen
+// the minimum run.
 pub fn Compressor.switch(
   edit self,
   is_wanted: Bool,

@@ -28,6 +28,8 @@ pub data Settings {
   sensor_max: Tenths,
   // How long the compressor has to stay off after it stops.
   min_off_time: Span,
+  // How long it stays on after it starts, even if that cools the beer past the setpoint.
+  min_run_time: Span = 0s,
   // How far the beer may drift from the setpoint before heating or cooling starts.
   hysteresis: Margin = 3,
   // The alarm is raised once the beer has been more than `band` from the setpoint for
@@ -101,6 +103,7 @@ pub unique type Controller {
 }
   claim @steps.size > 0 and @target == profile.target_at(@steps, @elapsed)
   claim not (@is_heating and @compressor is :running_since(_))
+  claim if @compressor is :running_since(start) { start <= @time }
 
 // Starts a profile at `now`, with both relays off. That counts as a stop of the compressor, which
 // may have been running until a moment ago, as it would after a power cut. To carry on partway
@@ -136,8 +139,8 @@ pub fn Controller.new(
 }
 
 // Replaces the profile with one that's `elapsed` in at `now`. The relays stay as they are until the
-// next tick, and the compressor's off-time and the alarm's delay keep running. `now` is the
-// present, and not a time to begin at. A soak that `elapsed` falls in gets no travel time.
+// next tick, and the compressor's minimum run or off-time and the alarm's delay keep running. `now`
+// is the present, and not a time to begin at. A soak that `elapsed` falls in gets no travel time.
 pub fn Controller.load(edit self, steps: [Step], now: MonotonicTime, elapsed: Span = 0s)
     fails BadProfile {
   claim succeeds == can_follow(@settings, steps)
@@ -161,7 +164,8 @@ pub fn Controller.load(edit self, steps: [Step], now: MonotonicTime, elapsed: Sp
 
 // Runs one tick. `reading` is in tenths of a degree, or none if the probe didn't answer. A time
 // that's earlier than one given before counts as that one, so the profile never runs backward.
-// But the cooler only starts once `now` itself is past the off-time.
+// But the cooler only starts once `now` itself is past the off-time, and its minimum run doesn't
+// keep it on at such a tick.
 pub fn Controller.step(edit self, now: MonotonicTime, reading: Int?) -> Status {
   // The heater and the cooler are never on together.
   claim not (result.heater and result.cooler)
@@ -184,20 +188,29 @@ pub fn Controller.step(edit self, now: MonotonicTime, reading: Int?) -> Status {
       :stopped_at(@time)
     }
 
-  // The beer is never driven away from the setpoint.
-  claim if result.heater { reading is some(tenths) and tenths < result.setpoint }
-  claim if result.cooler { reading is some(tenths) and tenths > result.setpoint }
+  // The minimum run applies at a tick with a usable reading, unless the clock has gone back.
+  spec is_in_min_run = old @compressor is :running_since(start)
+    and now - start < old @settings.min_run_time
+    and now >= old @time
+    and result.temperature is not none
 
-  // It's driven back when it strays, and only the off-time can delay that.
+  // The beer is never driven away from the setpoint, except by a minimum run.
+  claim if result.heater { reading is some(tenths) and tenths < result.setpoint }
+  claim if result.cooler and (not is_in_min_run or @settings.min_run_time == 0s) {
+    reading is some(tenths) and tenths > result.setpoint
+  }
+
+  // It's driven back when it strays, and only the compressor's two minimum times can delay that.
   spec needs_heat = result.temperature is some(tenths)
     and result.setpoint - tenths > if old @is_heating { 0 } else { old @settings.hysteresis }
   spec needs_cooling = result.temperature is some(tenths)
     and tenths - result.setpoint
       > if old @compressor is :running_since(_) { 0 } else { old @settings.hysteresis }
 
-  claim result.heater == needs_heat and @is_heating == result.heater
+  claim result.heater == (needs_heat and not is_in_min_run) and @is_heating == result.heater
   claim result.cooler
-    == (needs_cooling and has_rested(old @compressor, now, @settings.min_off_time))
+    == (is_in_min_run
+      or (needs_cooling and has_rested(old @compressor, now, @settings.min_off_time)))
   claim (result.cooling_wait is not none) == (needs_cooling and not result.cooler)
 
   // The wait is what's left of the off-time, which is all of it until the stop has been confirmed.
@@ -284,8 +297,9 @@ pub fn Controller.step(edit self, now: MonotonicTime, reading: Int?) -> Status {
   }
 
   demand: thermostat.Demand = match temperature {
-    some(tenths) => thermostat.demand(tenths, target.setpoint, @settings.hysteresis, @running())
     none => :idle
+    some(_) if @compressor.must_keep_running(now, @time, @settings.min_run_time) => :cool
+    some(tenths) => thermostat.demand(tenths, target.setpoint, @settings.hysteresis, @running())
   }
 
   @is_heating = demand is :heat

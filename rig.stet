@@ -95,7 +95,7 @@ pub fn Rig.load(edit self, steps: [Step], elapsed: Span = 0s) fails BadProfile u
     identical(self, old self)
   }
 
-  // The settings, the heating, the off-time and the alarm's delay all carry on.
+  // The settings, the heating, the compressor's times and the alarm's delay all carry on.
   claim differs_only_in_profile(@controller, old @controller)
 
   claim @last_status == old @last_status
@@ -203,8 +203,9 @@ pub fn Rig.tick(edit self) -> Status fails RelayFault uses Probe, Relays, Clock 
   fail :both_off
 }
 
-// Switches both relays off, until the next tick. Call it before the program ends. In a task that
-// has been canceled, as by Ctrl-C, it works until 5 seconds after the cancel.
+// Switches both relays off until the next tick, even during a minimum run. Call it before the
+// program ends. In a task that has been canceled, as by Ctrl-C, it works until 5 seconds after the
+// cancel.
 pub fn Rig.switch_off(edit self) fails RelayFault uses Relays, Clock {
   claim Relays.set(:heater, false) called and Relays.set(:cooler, false) called
   claim before Relays.set(_, is_on) { not is_on }

@@ -1,0 +1,171 @@
+// Runs a controller and a rig whose compressor has a minimum run time.
+import fermenter { Controller, Probe, Relays, Rig, Settings, Status }
+import sim
+import tasks
+
+const settings = Settings { sensor_min: -550, sensor_max: 1250, min_off_time: 5m, min_run_time: 3m }
+
+type Doing = idle | heating | cooling | waiting(Duration)
+
+fn doing(status: Status) -> Doing {
+  match (status.heater, status.cooler, status.cooling_wait) {
+    (false, false, none) => :idle
+    (true, false, none) => :heating
+    (false, true, none) => :cooling
+    (false, false, some(wait)) => :waiting(wait)
+    else => panic("the status does two things at once")
+  }
+}
+
+// The time this long after the controllers in these tests start.
+fn at(offset: Duration) -> MonotonicTime { MonotonicTime.distant_past() + 24h + offset }
+
+fn tick(edit controller: Controller, time: Duration, reading: Int?) -> Doing {
+  doing(controller.step(at(time), reading))
+}
+
+fn cooling_since(start: Duration) -> Controller {
+  var controller = Controller.new(settings, [:hold(180, 96h)], at(0s))
+  expect tick(edit controller, start, 184) == :cooling
+  controller
+}
+
+test "each run lasts its minimum time, and the off-time counts from the real stop" {
+  var controller = cooling_since(5m)
+  expect tick(edit controller, 5m + 10s, 180) == :cooling
+  expect tick(edit controller, 7m + 59s, 179) == :cooling
+  expect tick(edit controller, 8m, 180) == :idle
+  expect tick(edit controller, 10m, 184) == :waiting(3m)
+  expect tick(edit controller, 12m + 59s, 184) == :waiting(1s)
+  expect tick(edit controller, 13m, 184) == :cooling
+  expect tick(edit controller, 13m + 10s, 180) == :cooling
+}
+
+test "a minimum run includes its first instant and not its last" {
+  var controller = cooling_since(5m)
+  expect tick(edit controller, 5m, 180) == :cooling
+  expect tick(edit controller, 8m - 1us, 180) == :cooling
+  expect tick(edit controller, 8m, 180) == :idle
+}
+
+test "after its minimum run, the cooler goes on until the setpoint" {
+  var controller = cooling_since(5m)
+  expect tick(edit controller, 6m, 180) == :cooling
+  expect tick(edit controller, 8m, 181) == :cooling
+  expect tick(edit controller, 20m, 181) == :cooling
+  expect tick(edit controller, 21m, 180) == :idle
+}
+
+test "heating waits for the minimum run, and then only starts beyond the hysteresis" {
+  (reading, expected) = each((170, Doing.heating), (177, Doing.idle))
+  var controller = cooling_since(5m)
+  expect tick(edit controller, 6m, 170) == :cooling
+  expect tick(edit controller, 8m, reading) == expected
+}
+
+test "a new profile neither ends a minimum run nor restarts it" {
+  var controller = Controller.new(settings, [:hold(180, 96h)], at(0s))
+  expect tick(edit controller, 1m, 184) == :waiting(4m)
+  expect tick(edit controller, 5m, 184) == :cooling
+  controller.load([:hold(210, 1h)], at(6m))
+  status = controller.step(at(7m), 184)
+  expect status.setpoint == 210 and doing(status) == :cooling
+  expect tick(edit controller, 8m, 184) == :heating
+}
+
+test "a new step neither ends a minimum run nor restarts it" {
+  var controller = Controller.new(settings, [:hold(180, 6m), :hold(210, 1h)], at(0s))
+  expect tick(edit controller, 5m, 184) == :cooling
+  status = controller.step(at(7m), 184)
+  expect status.step == 1 and doing(status) == :cooling
+  expect tick(edit controller, 8m, 184) == :heating
+}
+
+test "there's no minimum run unless it's given" {
+  plain = Settings { sensor_min: -550, sensor_max: 1250, min_off_time: 5m }
+  var controller = Controller.new(plain, [:hold(180, 96h)], at(0s))
+  expect plain.min_run_time == 0s
+  expect tick(edit controller, 5m, 184) == :cooling
+  expect tick(edit controller, 5m + 10s, 180) == :idle
+  expect tick(edit controller, 10m, 184) == :waiting(10s)
+}
+
+test "a missing or impossible reading ends a minimum run" {
+  var controller = cooling_since(5m)
+  expect tick(edit controller, 6m, each(none, -551, 1251)) == :idle
+  expect tick(edit controller, 7m, 180) == :idle
+  expect tick(edit controller, 7m, 184) == :waiting(4m)
+}
+
+test "a start that's wrongly dated far ahead doesn't keep the cooler on" {
+  var controller = cooling_since(600m)
+  expect tick(edit controller, 6m, 181) == :cooling
+  expect tick(edit controller, 7m, 180) == :idle
+}
+
+test "a minimum run lets go at a tick that's earlier than any tick or load before it" {
+  var controller = cooling_since(5m)
+  if each(true, false) {
+    expect tick(edit controller, 7m, 180) == :cooling
+  } else {
+    controller.load([:hold(180, 1h)], at(7m))
+  }
+
+  expect tick(edit controller, 7m - 1us, 170) == :heating
+}
+
+test "a minimum run still applies after an early tick that left the cooler on" {
+  var controller = cooling_since(5m)
+  expect tick(edit controller, 1m, 181) == :cooling
+  expect tick(edit controller, 7m, 180) == :cooling
+  expect tick(edit controller, 8m, 180) == :idle
+}
+
+test "a run that starts while the clock is catching up counts from its own tick" {
+  var controller = Controller.new(settings, [:hold(180, 96h)], at(0s))
+  expect tick(edit controller, 600m, 180) == :idle
+  expect tick(edit controller, 598m, 184) == :cooling
+  expect tick(edit controller, 600m, 180) == :cooling
+  expect tick(edit controller, 601m, 180) == :idle
+}
+
+test "beer that a minimum run overcools still raises the alarm" {
+  var controller =
+    Controller.new(Settings { ..settings, min_run_time: 2h }, [:hold(180, 96h)], at(0s))
+  expect tick(edit controller, 5m, 184) == :cooling
+  expect controller.step(at(10m), 169).alarm is none
+  status = controller.step(at(40m), 160)
+  expect status.alarm == :too_cold and status.cooler
+}
+
+fn wait(time: Duration) { expect tasks.sleep(time) is :woke }
+
+test "switching off or a missed command ends a minimum run, and the next is whole" with fermenter {
+  sim.set_max_delay(0ms)
+  Probe.probe = :reads(184)
+  var rig = Rig.new(settings, [:hold(180, 96h)])
+  expect doing(rig.tick()) == :waiting(5m)
+  wait(5m)
+  expect doing(rig.tick()) == :cooling and Relays.cooler
+
+  wait(1m)
+  if each(true, false) {
+    rig.switch_off()
+  } else {
+    Relays.set.answer_next(:failed)
+    expect rig.tick() fails :both_off
+  }
+
+  expect not Relays.cooler
+  wait(1m)
+  expect doing(rig.tick()) == :waiting(4m) and not Relays.cooler
+
+  wait(4m)
+  expect doing(rig.tick()) == :cooling and Relays.cooler
+  Probe.probe = :reads(180)
+  wait(2m + 59s)
+  expect doing(rig.tick()) == :cooling and Relays.cooler
+  wait(1s)
+  expect doing(rig.tick()) == :idle and not Relays.cooler
+  expect Relays.switches.all(switch => switch.relay is :cooler)
+}
