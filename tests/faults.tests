@@ -56,8 +56,9 @@ fn act(edit rig: Rig, action: Action) {
 test "no fault of the board gets both relays on, or restarts the compressor early" (
   actions: List<(Seconds, Action)>,
   outcomes: List<Outcome>,
+  run_seconds: Seconds,
 ) {
-  var rig = Rig.new(settings, [:hold(180, 1h)])
+  var rig = Rig.new(Settings { ..settings, min_run_time: run_seconds * 1s }, [:hold(180, 1h)])
   var last_stop = Clock.monotonic()
 
   // Faults begin with the cooler running, since few runs would get that far otherwise.
@@ -85,6 +86,41 @@ test "no fault of the board gets both relays on, or restarts the compressor earl
     expect relays_on <= 1
     if switch.relay is :heater { continue }
     if switch.is_on { expect switch.time - last_stop >= 10s } else { last_stop = switch.time }
+  }
+}
+
+test "only switching off, a missed command or a bad reading cuts a run short, and none drags on" (
+  actions: List<(Seconds, Action)>,
+  outcomes: List<Outcome>,
+) {
+  sim.set_max_delay(0ms)
+  var rig = Rig.new(Settings { ..settings, min_run_time: 20s }, [:hold(180, 1h)])
+  act(edit rig, :warm)
+  _ = tasks.sleep(10s)
+  act(edit rig, :warm)
+
+  // The time of the tick that started the cooler, if nothing has told it to stop since.
+  var started: MonotonicTime? = Clock.monotonic()
+
+  with Relays = (UnreliableBoard { outcomes }) {
+    for (seconds, action) in actions {
+      _ = tasks.sleep(seconds * 1s)
+      now = Clock.monotonic()
+      act(edit rig, action) catch _ {
+        started = none
+        continue
+      }
+
+      is_due = started is some(start) and now - start < 20s
+      match action {
+        :cold | :right => expect Probe.cooler == is_due
+        :warm | :very_warm => if started is not none { expect Probe.cooler }
+        :unplugged | :switch_off => expect not Probe.cooler
+        :reload => continue
+      }
+
+      started = if Probe.cooler { started else now } else { none }
+    }
   }
 }
 

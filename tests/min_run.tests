@@ -1,5 +1,6 @@
 // Runs a controller and a rig whose compressor has a minimum run time.
-import fermenter { Controller, Probe, Relays, Rig, Settings, Status }
+import fermenter { Controller, Probe, Relays, Rig, Settings, Span, Status, Step }
+import random
 import sim
 import tasks
 
@@ -168,4 +169,35 @@ test "switching off or a missed command ends a minimum run, and the next is whol
   wait(1s)
   expect doing(rig.tick()) == :idle and not Relays.cooler
   expect Relays.switches.all(switch => switch.relay is :cooler)
+}
+
+// How long each of the compressor's runs lasts in a week's ale, with a tick every 10 seconds and a
+// probe that's out by up to three tenths.
+fn runs_in_a_week(min_run_time: Span) -> List<Duration> {
+  ale: List<Step> = [:hold(180, 96h), :ramp(180, 210, 24h), :hold(210, 48h)]
+  var controller = Controller.new(Settings { ..settings, min_run_time }, ale, at(0s))
+  var noise = random.new(1), beer_thousandths = 18_000
+  var runs = List<Duration>(), run = 0s
+  for ticks in 0..168h / 10s {
+    status = controller.step(at(ticks * 10s), beer_thousandths / 100 + noise.below(7) - 3)
+    expect status.alarm is none
+
+    beer_thousandths += 1
+    if status.heater { beer_thousandths += 6 }
+    if status.cooler {
+      beer_thousandths -= 10
+      run += 10s
+    } else if run > 0s {
+      runs.push(replace(edit run, 0s))
+    }
+  }
+
+  runs
+}
+
+test "a noisy probe no longer runs the compressor in short bursts" {
+  before = runs_in_a_week(0s)
+  after = runs_in_a_week(3m)
+  expect before.count(run => run < 2m) > before.size / 2
+  expect after.min() == 3m and after.size < before.size
 }

@@ -7,6 +7,7 @@ type Reading = Int where -2 <= it <= 14
 type Few = Int where 0 <= it <= 4
 type Minutes = Int where 0 <= it <= 12
 type Offset = Int where -3 <= it <= 3
+type Gap = Int where -1 <= it <= 4
 type Kind = hold | ramp_to(Level) | soak(Minutes)
 
 // Readings that are `near` the setpoint, or `steady` on it, let soaks end. A `reload` has the
@@ -15,11 +16,22 @@ type Probe = silent | reads(Reading) | near(Offset)
 type Action = tick(Probe) | steady | reload(Minutes, Probe)
 
 data Leg { from: Level, kind: Kind, minutes: Few }
-data Tick { minutes_later: Few, action: Action }
-data Knobs { off_minutes: Few, hysteresis: Few, band: Few, alarm_minutes: Few }
 
-// `loads` is how many loads came before this tick, and `soak` is the one that it reported.
+// A tick is dated from the latest time that's been given, so a negative gap is a wrong clock.
+data Tick { minutes_later: Gap, action: Action }
+
+data Knobs {
+  off_minutes: Few,
+  run_minutes: Minutes,
+  hysteresis: Few,
+  band: Few,
+  alarm_minutes: Few,
+}
+
+// `dated` is this tick's own time, and `minute` is the latest so far. `loads` is how many loads
+// came before it, and `soak` is the one that it reported.
 data Past {
+  dated: Int = 0,
   minute: Int,
   heater: Bool = false,
   cooler: Bool = false,
@@ -64,9 +76,9 @@ fn soak_at(legs: [Leg], rows: [(Int, Int)], elapsed: Int) -> Int? {
   if legs[index].kind is :soak(_) { index } else { none }
 }
 
-// The minute of the tick after the latest one that matches, or of the first tick if none does.
-fn minute_after_last(history: [Past], matches: fn(Past) -> Bool) -> Int? {
-  history.get((history.find_last_where(matches) else -1) + 1)?.minute
+// The tick after the latest one that matches, or the first tick if none does.
+fn tick_after_last(history: [Past], matches: fn(Past) -> Bool) -> Past? {
+  history.get((history.find_last_where(matches) else -1) + 1)
 }
 
 test "the controller agrees with the model" (
@@ -82,6 +94,7 @@ test "the controller agrees with the model" (
     sensor_min: 0,
     sensor_max: 12,
     min_off_time: knobs.off_minutes * 1m,
+    min_run_time: knobs.run_minutes * 1m,
     hysteresis: knobs.hysteresis,
     band: knobs.band,
     alarm_after: knobs.alarm_minutes * 1m,
@@ -96,7 +109,8 @@ test "the controller agrees with the model" (
 
   for tick in ticks {
     before = history[history.size - 1]
-    minute = before.minute + tick.minutes_later
+    dated = before.minute + tick.minutes_later
+    minute = max(dated, before.minute)
     if tick.action is :reload(resumed, _) {
       controller.load(legs.map(as_step), start + before.minute * 1m, resumed * 1m)
       elapsed = resumed
@@ -114,12 +128,12 @@ test "the controller agrees with the model" (
       :steady => aim
     }
 
-    status = controller.step(start + minute * 1m, given)
+    status = controller.step(start + dated * 1m, given)
     reading = given else -1
     is_usable = 0 <= reading <= 12
 
     // Each minute counts unless it's in a soak that these two ticks didn't both find the beer at.
-    for _ in 0..tick.minutes_later {
+    for _ in before.minute..minute {
       if soak_at(legs, rows, elapsed) is some(index) {
         was_there = before.soak == index and before.is_there and before.loads == loads
         if not (was_there and is_usable and (reading - legs[index].from).abs() <= knobs.band) {
@@ -141,18 +155,34 @@ test "the controller agrees with the model" (
     is_there = is_usable and error.abs() <= knobs.band
     expect status.is_waiting == (soak is not none and not is_there)
 
-    heater = is_usable and (error < -knobs.hysteresis or (before.heater and error < 0))
+    is_kept_on = is_usable
+      and dated >= before.minute
+      and tick_after_last(history, past => not past.cooler) is some(started)
+      and dated - started.dated < knobs.run_minutes
+
+    is_cold = is_usable and (error < -knobs.hysteresis or (before.heater and error < 0))
     is_warm = is_usable and (error > knobs.hysteresis or (before.cooler and error > 0))
-    wait = match minute_after_last(history, past => past.cooler) {
-      some(stop) => stop + knobs.off_minutes - minute
+    wait = match tick_after_last(history, past => past.cooler) {
+      some(stop) => stop.minute + knobs.off_minutes - dated
       none => 0
     }
 
-    cooler = is_warm and wait <= 0
+    cooler = is_kept_on or (is_warm and wait <= 0)
+    heater = is_cold and not cooler
     expect status.heater == heater and status.cooler == cooler
     expect status.cooling_wait == if is_warm and wait > 0 { some(wait * 1m) } else { none }
 
-    var now = Past { minute, heater, cooler, is_outside: not is_there, loads, soak, is_there }
+    var now = Past {
+      dated,
+      minute,
+      heater,
+      cooler,
+      is_outside: not is_there,
+      loads,
+      soak,
+      is_there,
+    }
+
     if soak is some(index) and legs[index].kind is :soak(travel) and rows[loaded_at].0 != index {
       in_soak = history.filter(past => past.soak == soak and past.loads == loads) + [now]
       if minute - in_soak[0].minute < travel and not in_soak.any(past => past.is_there) {
@@ -162,7 +192,7 @@ test "the controller agrees with the model" (
     }
 
     history.push(now)
-    left_at = minute_after_last(history, past => not past.is_outside)
+    left_at = tick_after_last(history, past => not past.is_outside)?.minute
     if left_at is some(since) and minute - since >= knobs.alarm_minutes {
       expect status.alarm
         == if not is_usable { :no_reading } else if error > 0 { :too_warm } else { :too_cold }

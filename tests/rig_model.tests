@@ -12,7 +12,7 @@ type Few = Int where 0 <= it <= 4
 type Action = tick(Level) | silent_tick | load(Plan) | switch_off_and_tick
 
 data Plan { from: Level, to: Level, minutes: Few, elapsed_minutes: Few, travel_minutes: Few? }
-data Knobs { off_minutes: Few, hysteresis: Few, band: Few, alarm_minutes: Few }
+data Knobs { off_minutes: Few, run_minutes: Few, hysteresis: Few, band: Few, alarm_minutes: Few }
 
 fn Plan.steps(self) -> List<Step> {
   var steps: List<Step> = [:hold(@from, 2m), :ramp(@from, @to, @minutes * 1m)]
@@ -31,6 +31,7 @@ test "a rig with a working board agrees with a bare controller" (
     sensor_min: 0,
     sensor_max: 8,
     min_off_time: knobs.off_minutes * 1m,
+    min_run_time: knobs.run_minutes * 1m,
     hysteresis: knobs.hysteresis,
     band: knobs.band,
     alarm_after: knobs.alarm_minutes * 1m,
