@@ -1,12 +1,13 @@
-// Proves the off-time, alarm and soak rules for a whole run, in terms of what the controller's user
-// sees. Nothing imports this file.
+// Proves the compressor, alarm and soak rules for a whole run, in terms of what the controller's
+// user sees. Nothing imports this file.
 import ./fermenter { Controller, Settings, Span, Step, Tenths }
 import ./profile { micros_of }
 
 pub type Event = tick(MonotonicTime, Int?) | load(List<Step>, MonotonicTime, Span)
 
 // `given` is the time that the caller passed, and `time` is the latest that any call has.
-pub data Output { given: MonotonicTime, time: MonotonicTime, cooler: Bool }
+// `excess` is how far the beer was above the setpoint, if the reading was in the sensor's range.
+pub data Output { given: MonotonicTime, time: MonotonicTime, cooler: Bool, excess: Int? = none }
 
 // Returns the cooler's state at start-up and after each tick.
 pub fn run(
@@ -21,9 +22,48 @@ pub fn run(
   // By the times of the two ticks themselves, each start is at least the off-time after each stop.
   claim if succeeds { starts_rested(result, settings.min_off_time) }
 
+  // Only a bad reading or a clock that has gone back stops the cooler within its minimum run.
+  claim if succeeds {
+    every stop in 1..result.size {
+      every began in 0..stop {
+        if is_run(result, began, stop - 1) and not result[stop].cooler {
+          result[stop].given - result[began].given >= settings.min_run_time
+            or result[stop].excess is none
+            or result[stop].given < result[stop].time
+        }
+      }
+    }
+  }
+
+  // Beer that isn't above the setpoint is only cooled within the minimum run time of the start, and
+  // never by a clock that has gone back.
+  claim if succeeds {
+    every at in 0..result.size {
+      every began in 0..=at {
+        if is_run(result, began, at) and (result[at].excess else 0) <= 0 {
+          0s <= result[at].given - result[began].given < settings.min_run_time
+            and result[at].given == result[at].time
+        }
+      }
+    }
+  }
+
+  claim if succeeds {
+    result.size == 1 + events.count(event => event is :tick(_, _)) and not result[0].cooler
+  }
+
   var controller = Controller.new(settings, steps, start)
   var outputs: List<Output> = [Output { given: start, time: start, cooler: false }]
+
+  // The tick that last started the cooler.
+  spec var started = 0
+
   for event in events {
+    invariant controller.settings == settings
+    invariant if controller.compressor is :running_since(since) {
+      is_run(outputs, started, outputs.size - 1) and outputs[started].given == since
+    }
+
     invariant outputs.size > 0
       and outputs[outputs.size - 1].cooler == (controller.compressor is :running_since(_))
     invariant every at in 0..outputs.size { outputs[at].given <= outputs[at].time }
@@ -40,13 +80,29 @@ pub fn run(
     match event {
       :tick(now, reading) => {
         status = controller.step(now, reading)
-        outputs.push(Output { given: now, time: controller.time, cooler: status.cooler })
+        excess = excess_over(settings, reading, status.setpoint)
+        spec started = if outputs[outputs.size - 1].cooler { started } else { outputs.size }
+        outputs.push(Output { given: now, time: controller.time, cooler: status.cooler, excess })
       }
       :load(next, now, elapsed) => controller.load(next, now, elapsed) catch _ { continue }
     }
   }
 
   outputs
+}
+
+fn excess_over(settings: Settings, reading: Int?, setpoint: Tenths) -> Int? {
+  claim never panics
+
+  tenths = try reading
+  if settings.sensor_min <= tenths <= settings.sensor_max { tenths - setpoint } else { none }
+}
+
+// Whether the cooler came on at `first`, and stayed on up to and including `last`.
+spec fn is_run(outputs: [Output], first: Int, last: Int) -> Bool {
+  0 < first <= last < outputs.size
+    and not outputs[first - 1].cooler
+    and every at in first..=last { outputs[at].cooler }
 }
 
 spec fn is_stop(outputs: [Output], at: Int) -> Bool {

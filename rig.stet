@@ -167,6 +167,13 @@ pub fn Rig.tick(edit self) -> Status fails RelayFault uses Probe, Relays, Clock 
       and (status.cooler or @controller.compressor == old @controller.compressor)
   }
 
+  // A minimum run counts from the step that started it, and a missed command ends it.
+  claim every Controller.step(stepped) returned status {
+    if succeeds and status.cooler { @controller.compressor == stepped.compressor }
+  }
+
+  claim if fails { @controller.compressor is not :running_since(_) }
+
   // The status is what the board confirmed, and nothing else was sent.
   claim if succeeds {
     Relays.set(:heater, result.heater) returned :done
@@ -219,7 +226,8 @@ pub fn Rig.switch_off(edit self) fails RelayFault uses Relays, Clock {
     compressor: @controller.compressor,
   })
 
-  // An off-time that's under way isn't started again.
+  // A minimum run is over, and an off-time that's under way isn't started again.
+  claim @controller.compressor is not :running_since(_)
   claim if old @controller.compressor is :stopped_at(_) {
     @controller.compressor == old @controller.compressor
   }
