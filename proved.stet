@@ -59,7 +59,6 @@ pub fn run(
   spec var started = 0
 
   for event in events {
-    invariant controller.settings == settings
     invariant if controller.compressor is :running_since(since) {
       is_run(outputs, started, outputs.size - 1) and outputs[started].given == since
     }
