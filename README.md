@@ -1,5 +1,5 @@
 # fermenter
-A Stet package that takes a fermenter through a schedule of holds, ramps and soaks, by switching a heater and a cooler. It keeps the compressor off for a minimum time after each stop, and reports the running step and any beer that stays outside its band.
+A Stet package that takes a fermenter through a schedule of holds, ramps and soaks, by switching a heater and a cooler. It keeps the compressor off for a minimum time after each stop, can keep it on for one after each start, and reports the running step and any beer that stays outside its band.
 
 Add it to your program with `stet add FOLDER brew/fermenter`, where FOLDER is this one. demo/main.stet is a whole program to start from, which `stet run demo/main.stet` builds and runs.
 
@@ -24,7 +24,8 @@ test "warm beer is cooled once the compressor has rested" {
 |-|-|
 | `sensor_min`, `sensor_max` | The sensor's range, including both ends. Any other reading, or `none`, turns both relays off. |
 | `min_off_time` | How long the compressor stays off after a stop. Start-up counts as one. |
-| `hysteresis` (3) | Heating or cooling starts further than this from the setpoint, and ends at the setpoint. |
+| `min_run_time` (0s) | How long the compressor stays on after a start, even if that overcools the beer. See below. |
+| `hysteresis` (3) | Heating or cooling starts further than this from the setpoint, and ends at the setpoint, unless a minimum run is still going. |
 | `band` (10), `alarm_after` (30m) | The alarm is on once the beer has been further than `band` from the setpoint, or unmeasured, for this long. A soak's travel time stretches the band, as below. |
 
 | Status | What it is |
@@ -38,7 +39,16 @@ test "warm beer is cooled once the compressor has rested" {
 | `elapsed` | How far into the profile this tick is. It leaves out the time that a soak didn't count. |
 | `alarm` | `:too_warm`, `:too_cold`, `:no_reading` or `none`. |
 
-`load` replaces the profile, and keeps the off-time and the alarm's delay running. To carry on after a restart, save `status.elapsed` and pass it to `new` or `load` as `elapsed`. Both refuse a profile that's empty, or has a temperature outside the sensor's range or a soak of no duration.
+`load` replaces the profile, and keeps the off-time, a minimum run and the alarm's delay running. To carry on after a restart, save `status.elapsed` and pass it to `new` or `load` as `elapsed`. Both refuse a profile that's empty, or has a temperature outside the sensor's range or a soak of no duration.
+
+## A minimum run time
+Short bursts wear a compressor out, and a noisy probe can cause hundreds in a week. With `min_run_time: 3m`, the cooler stays on for 3 minutes from the tick that started it, even if the beer reaches the setpoint or goes below it. Once that time is up, it stops at or below the setpoint as usual, and the off-time counts from that stop. A new step or a new profile neither ends the run nor restarts it.
+
+**The price is overcooling.** The beer can end up below the setpoint by as much as your cooler takes off in that time, plus a tick. Heating waits until the cooler stops, even if a new step wants the beer warmer. If the beer is then beyond the hysteresis, the heater comes on to undo the cooling. If it's outside the band, that counts toward the alarm and pauses a soak. Nothing limits how cold a minimum run can get it, short of the sensor's range, so keep the time short for a small batch or a strong cooler.
+
+**What cuts it short.** A reading that's missing or outside the sensor's range stops the cooler at once. So does switching a Rig off, or a missed command. The next start gets a whole new minimum run.
+
+**A wrong clock.** The minimum run doesn't keep the cooler on at a tick that's dated earlier than a time already given, to a tick or a load. A clock that stands still isn't noticed, and keeps the cooler on until it moves again.
 
 ## Soaks
 Holds and ramps go by the clock. `:soak(temperature, duration, travel_time)` sets the relays as a hold does, but its time only counts while the beer is *there*, which means that the reading is usable and within `band` of that temperature. This cold crash is cold for a full 48 hours, and the beer gets 30 hours to cool:
@@ -78,7 +88,7 @@ test "a brewer moves on from a soak that the beer can't reach" {
 **Moving on.** To skip the rest of a soak, load the same profile with `elapsed` at the soak's end, as above. A Rig's `load` does the same. If the next step is a soak too, it gets no travel time. If there's no next step, the soak's temperature is still held, so load a profile with one that the beer can reach.
 
 ## Driving hardware
-A `Rig` also does the reading and switching, through the ports `Probe` and `Relays`. It switches one relay off before the other goes on, and counts the off-time from when the board confirms the stop. If the board misses a command, `tick` tries to switch both relays off, and then fails. Each device gets 5 seconds to answer.
+A `Rig` also does the reading and switching, through the ports `Probe` and `Relays`. It switches one relay off before the other goes on, and counts the off-time from when the board confirms the stop. A minimum run counts from the tick, so it includes the time that the board takes to start the cooler. If the board misses a command, `tick` tries to switch both relays off, and then fails. Each device gets 5 seconds to answer.
 
 A stuck relay fails every tick, just when the beer is most at risk. So take the alarm, and the `elapsed` that you save, from `rig.last_status`, which every tick sets. After a failure, its `heater` and `cooler` are only what was asked for.
 
@@ -162,11 +172,13 @@ The fake can also have a faulty probe or a stuck relay, and it lists each switch
 For a Controller, with any settings, profile, times and readings:
 - No step has both the heater and the cooler on.
 - Over any run of steps and loads, the cooler never starts within the minimum off-time of a stop or of start-up. That goes by the times given for the stop and the start, and a wrong time in another call can't shorten it. `cooling_wait` is what's left of that time.
+- Over any run of steps and loads, the cooler never stops within the minimum run time of the tick that started it, except at a tick that has no usable reading or is dated earlier than a time already given.
 - During a ramp, the setpoint is between its start and end temperatures, and on the straight line or less than a tenth behind it. The step that's reported is the one that the elapsed time falls in, and after the last one its end temperature is held. `left_in_step` is the time to that step's end.
 - The elapsed time follows the clock, except that it stops at the start of each soak, and only moves on from within one when two successive ticks, with no load between them, find the beer there. `is_waiting` is true just when a soak is running and the beer isn't there.
 - Over any run of steps and loads, a soak never ends until the beer has been measured at its temperature for all the time that it had left when the profile was started or loaded. The time between two such readings counts as measured, however long it is.
 - A reading that's missing or outside the sensor's range turns both relays off.
-- The heater is only on below the setpoint, and the cooler only above it. Each does come on beyond the hysteresis, and only the off-time delays that.
+- Over any run of steps and loads, the cooler is only on at or below the setpoint within the minimum run time of the tick that started it, and never at a tick that's dated earlier than a time already given. If that setting is zero, it's only on above the setpoint.
+- The heater is only on below the setpoint. Each relay does come on beyond the hysteresis. Only the off-time delays the cooler, and only a minimum run delays the heater.
 - Over any run of steps and loads, the alarm is on just when every step, back to one that's at least `alarm_after` ago, has found the beer outside its band or unmeasured. The band is stretched just while the beer is on its way to a soak. So if the beer never gets there, the alarm's delay starts no later than the first tick after the travel time has run out, and a dead probe's isn't put off at all.
 - A profile is refused just when it's empty, or has a temperature outside the sensor's range or a soak of no duration, and that changes nothing.
 
@@ -176,7 +188,8 @@ For each call on a Rig, whatever the probe and the board answer:
 - `load`, `switch_off` and a failing board never restart the alarm's delay. `switch_off` and a failing board don't affect a soak's count or travel time. Only `load` changes the profile or sets its time back. After `switch_off`, heating has to start afresh, beyond the hysteresis.
 - A relay is only switched on if the step asked for it, after a reading in the sensor's range, and right after the board has confirmed that the other is off.
 - Every command to stop the cooler is recorded, and the off-time counts from a time that's read after the board has confirmed the stop. The cooler isn't switched on again until that's over.
-- A tick that works leaves a running cooler recorded as running. An off-time that's under way is never restarted before a step has asked for the cooler.
+- A tick that works leaves a running cooler recorded as running, since the step that started it, and `load` doesn't change that. `switch_off` and a tick that fails both end a minimum run.
+- An off-time that's under way is never restarted before a step has asked for the cooler.
 - `tick` fails just when the board misses a command. It then tries to switch both relays off, and only reports `:both_off` if the board confirmed that.
 
 Nothing in the package can panic. Your own call can, if it passes a negative duration or a number outside its type, so check outside input with `Span.of`, `Tenths.of` and `Margin.of`. That's the only thing that's checked at run time.
@@ -185,6 +198,6 @@ The Rig's proofs stop at its ports. They're about the commands that it issues an
 
 ## What's only tested
 - That the Rig's calls add up over a whole run. It's compared with a bare Controller on generated runs, as the Controller is with a separate model.
-- What the relays really do. The Rig is run against a board that's slow, loses commands and fails to confirm them, and never gets both relays on or restarts the compressor early.
+- What the relays really do. The Rig is run against a board that's slow, loses commands and fails to confirm them, and never gets both relays on or restarts the compressor early. On that board, only switching off, a missed command or a bad reading cuts a minimum run short.
 - That each device gets 5 seconds to answer, and that a canceled task can still switch off a relay that the Rig switched on, even if the other one hangs.
 - The settings' defaults, the failures' messages, the fake, the demo and the examples above. Nothing has been run on real hardware.
