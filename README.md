@@ -169,32 +169,47 @@ test "the fermenter can keep up with the ale" with fermenter {
 The fake can also have a faulty probe or a stuck relay, and it lists each switch. fermenter.fakes has its fields. Its beer only moves when a port is called, so read or set its temperature and rates right after a tick, and not after a sleep.
 
 ## What's proved
-For a Controller, with any settings, profile, times and readings:
-- No step has both the heater and the cooler on.
-- Over any run of steps and loads, the cooler never starts within the minimum off-time of a stop or of start-up. That goes by the times given for the stop and the start, and a wrong time in another call can't shorten it. `cooling_wait` is what's left of that time.
-- Over any run of steps and loads, the cooler never stops within the minimum run time of the tick that started it, except at a tick that has no usable reading or is dated earlier than a time already given.
-- During a ramp, the setpoint is between its start and end temperatures, and on the straight line or less than a tenth behind it. The step that's reported is the one that the elapsed time falls in, and after the last one its end temperature is held. `left_in_step` is the time to that step's end.
-- The elapsed time follows the clock, except that it stops at the start of each soak, and only moves on from within one when two successive ticks, with no load between them, find the beer there. `is_waiting` is true just when a soak is running and the beer isn't there.
-- Over any run of steps and loads, a soak never ends until the beer has been measured at its temperature for all the time that it had left when the profile was started or loaded. The time between two such readings counts as measured, however long it is.
-- A reading that's missing or outside the sensor's range turns both relays off.
-- Over any run of steps and loads, the cooler is only on at or below the setpoint within the minimum run time of the tick that started it, and never at a tick that's dated earlier than a time already given. If that setting is zero, it's only on above the setpoint.
-- The heater is only on below the setpoint. Each relay does come on beyond the hysteresis. Only the off-time delays the cooler, and only a minimum run delays the heater.
-- Over any run of steps and loads, the alarm is on just when every step, back to one that's at least `alarm_after` ago, has found the beer outside its band or unmeasured. The band is stretched just while the beer is on its way to a soak. So if the beer never gets there, the alarm's delay starts no later than the first tick after the travel time has run out, and a dead probe's isn't put off at all.
-- A profile is refused just when it's empty, or has a temperature outside the sensor's range or a soak of no duration, and that changes nothing.
+### A Controller
+These hold for any settings, profile and readings, over any run of ticks and loads. A tick is a call of `step`, and a reading is usable if it's within the sensor's range.
 
-For each call on a Rig, whatever the probe and the board answer:
-- `new` and `load` put the profile `elapsed` in, as of that call, with no travel time for a soak that it's in.
-- `tick` takes one step of the Rig's Controller, with the probe's answer and the time after it. Any status that it returns is that step's, and the board has confirmed both of its relay states. `last_status` is that step's too, even if the tick fails.
-- `load`, `switch_off` and a failing board never restart the alarm's delay. `switch_off` and a failing board don't affect a soak's count or travel time. Only `load` changes the profile or sets its time back. After `switch_off`, heating has to start afresh, beyond the hysteresis.
-- A relay is only switched on if the step asked for it, after a reading in the sensor's range, and right after the board has confirmed that the other is off.
-- Every command to stop the cooler is recorded, and the off-time counts from a time that's read after the board has confirmed the stop. The cooler isn't switched on again until that's over.
-- A tick that works leaves a running cooler recorded as running, since the step that started it, and `load` doesn't change that. `switch_off` and a tick that fails both end a minimum run.
-- An off-time that's under way is never restarted before a step has asked for the cooler.
+The relays:
+- The heater and the cooler are never on together.
+- A tick with no usable reading turns both off.
+- Each comes on when the beer is beyond the hysteresis. Only the off-time delays the cooler, and only a minimum run delays the heater.
+- The heater is only on below the setpoint.
+- The cooler is only on above the setpoint, except within the minimum run time of the tick that started it.
+- The cooler never stops within that time, unless a tick has no usable reading or is dated earlier than a time already given. At such a tick, the minimum run doesn't keep it on.
+- The cooler never starts within the minimum off-time of a stop or of start-up. A wrong time in some other call can't shorten that. `cooling_wait` is the time that's left.
+
+The profile:
+- A profile is refused just when it's empty, or has a temperature outside the sensor's range or a soak of no duration. A refusal changes nothing.
+- The step that's reported is the one that `elapsed` falls in, and `left_in_step` is the time to its end. After the last step, its end temperature is held.
+- During a ramp, the setpoint is between its start and end temperatures, and on the straight line or less than a tenth behind it.
+- `elapsed` follows the clock, but stops at the start of each soak. In a soak, it only counts the time between two successive ticks that both find the beer there, with no load between them.
+- A soak never ends until all of its time has been counted that way, apart from any that you skip with `new` or `load`. The beer isn't measured between ticks, however far apart they are.
+- `is_waiting` is true just when a soak is running and the beer isn't there.
+
+The alarm:
+- It's on just when every tick for at least `alarm_after` has found the beer outside its band or unmeasured. One reading inside restarts the delay, so a probe that misses every other reading can stall a soak and raise no alarm.
+- The band is stretched just while the beer is on its way to a soak. If the beer never gets there, the delay starts by the first tick after the travel time. A dead probe's alarm isn't put off at all.
+
+**These rules go by the times that you give, and a wrong clock raises no alarm.** If the clock stands still, so do the profile, the alarm's delay, the off-time and a minimum run, which could freeze the beer. One time that's far ahead moves the profile on, and can end a soak. Then, until the clock catches up, the profile and the alarm's delay stand still, and a cooler that stops stays off. So take your times from `Clock.monotonic()`, as a Rig does.
+
+### A Rig
+These hold for each call, whatever the probe and the board answer. That the calls add up over a whole run is only tested.
+- `new` and `load` start the profile at `elapsed`, as of that call. If that's in a soak, it gets no travel time.
+- `tick` gives its Controller the probe's answer and the time just after it. It only returns that status once the board has confirmed both relays' states. `last_status` has it even if the tick fails.
 - `tick` fails just when the board misses a command. It then tries to switch both relays off, and only reports `:both_off` if the board confirmed that.
+- A relay is only switched on if the Controller asked for it, after a usable reading, and right after the board has confirmed that the other is off.
+- The off-time counts from after the board has confirmed the stop, and the cooler isn't switched on until it's over. It isn't restarted before the Controller has asked for the cooler again.
+- A minimum run counts from the tick that started it, and carries on through a `load`. `switch_off` or a tick that fails ends it.
+- `switch_off` and a failing board don't affect the profile, a soak's count or travel time, or the alarm's delay. `load` doesn't restart that delay either.
+- After `switch_off`, heating only starts again beyond the hysteresis.
 
-Nothing in the package can panic. Your own call can, if it passes a negative duration or a number outside its type, so check outside input with `Span.of`, `Tenths.of` and `Margin.of`. That's the only thing that's checked at run time.
+**These rules are about the commands that a Rig sends, and not what the relays do or how long they take.** They rely on a board that confirms truthfully, never acts on a command after it has timed out, and isn't switched by anything else, such as a reset or your own code.
 
-The Rig's proofs stop at its ports. They're about the commands that it issues and the answers that it gets, and not about what the relays do or how long that takes. So they rely on a board that confirms truthfully, doesn't switch by itself, and never acts on a command after it has timed out.
+### Panics
+Nothing in a Controller or a Rig can panic. Your own call can, if it passes a negative duration or a number outside its type, so check outside input with `Span.of`, `Tenths.of` and `Margin.of`. That's the only thing that's checked at run time.
 
 ## What's only tested
 - That the Rig's calls add up over a whole run. It's compared with a bare Controller on generated runs, as the Controller is with a separate model.
