@@ -36,6 +36,9 @@ pub data Settings {
   // `alarm_after`.
   band: Margin = 10,
   alarm_after: Span = 30m,
+  // `:no_change` is raised once a relay has been on for this long with exactly the same reading.
+  // Zero turns that alarm off.
+  no_change_after: Span = 2h,
 }
 
 pub fn Settings.is_in_sensor_range(self, tenths: Int) -> Bool {

@@ -1,6 +1,6 @@
 // Proves the compressor, alarm and soak rules for a whole run, in terms of what the controller's
 // user sees. Nothing imports this file.
-import ./fermenter { Controller, Settings, Span, Step, Tenths }
+import ./fermenter { Alarm, Controller, Settings, Span, Step, Tenths }
 import ./profile { micros_of }
 
 pub type Event = tick(MonotonicTime, Int?) | load(List<Step>, MonotonicTime, Span)
@@ -137,11 +137,13 @@ pub data Check {
   time: MonotonicTime,
   reading: Int?,
   setpoint: Tenths,
-  has_alarm: Bool,
+  heater: Bool,
+  cooler: Bool,
+  alarm: Alarm?,
   approach: Approach?,
 }
 
-// Returns what each tick read and asked for, and whether it raised the alarm.
+// Returns what each tick read and asked for, and the alarm that it raised.
 pub fn watch(
   settings: Settings,
   steps: [Step],
@@ -149,10 +151,12 @@ pub fn watch(
   resumed_at: Span,
   events: [Event],
 ) -> List<Check> {
-  // The alarm is on just when every tick has found the beer outside its band, going back to one
-  // that's at least `alarm_after` ago.
+  // The band's alarm is on just when every tick has found the beer outside its band, going back to
+  // one that's at least `alarm_after` ago.
   claim if succeeds {
-    every at in 0..result.size { result[at].has_alarm == is_overdue(settings, result, at) }
+    every at in 0..result.size {
+      has_band_alarm(result[at]) == is_overdue(settings, result, at)
+    }
   }
 
   // Beer that never gets there has its alarm put off by no more than the travel time, and a dead
@@ -162,8 +166,20 @@ pub fn watch(
       every since in 0..=at {
         if result[at].time - result[since].time >= settings.alarm_after
             and every between in since..=at { has_no_excuse(settings, result[between]) } {
-          result[at].has_alarm
+          has_band_alarm(result[at])
         }
+      }
+    }
+  }
+
+  // No relay stays on for the set time, with no change in the reading, and raises no alarm. Nothing
+  // else raises the alarm for no change.
+  claim if succeeds {
+    every at in 0..result.size {
+      if is_stalled(settings, result, at) {
+        result[at].alarm is not none
+      } else {
+        result[at].alarm is not some(:no_change)
       }
     }
   }
@@ -214,7 +230,9 @@ pub fn watch(
           time: controller.time,
           reading,
           setpoint: status.setpoint,
-          has_alarm: status.alarm is not none,
+          heater: status.heater,
+          cooler: status.cooler,
+          alarm: status.alarm,
           approach,
         })
 
@@ -272,6 +290,22 @@ spec fn is_overdue(settings: Settings, checks: [Check], at: Int) -> Bool {
     checks[at].time - checks[since].time >= settings.alarm_after
       and every between in since..=at { not is_inside(settings, checks[between]) }
   }
+}
+
+spec fn has_band_alarm(check: Check) -> Bool {
+  check.alarm is some(:too_warm | :too_cold | :no_reading)
+}
+
+spec fn is_stalled(settings: Settings, checks: [Check], at: Int) -> Bool {
+  settings.no_change_after > 0s and 0 <= at < checks.size and any since in 0..=at {
+    checks[at].time - checks[since].time >= settings.no_change_after
+      and every between in since..=at { is_unchanged(checks[between], checks[at]) }
+  }
+}
+
+// Whether two checks have the same relay on, and the same reading.
+spec fn is_unchanged(a: Check, b: Check) -> Bool {
+  ((a.heater and b.heater) or (a.cooler and b.cooler)) and a.reading == b.reading
 }
 
 pub data Sample { time: MonotonicTime, reading: Int?, step: Size? }

@@ -10,9 +10,9 @@ type Offset = Int where -3 <= it <= 3
 type Gap = Int where -1 <= it <= 4
 type Kind = hold | ramp_to(Level) | soak(Minutes)
 
-// Readings that are `near` the setpoint, or `steady` on it, let soaks end. A `reload` has the
-// minutes elapsed, and is followed by a tick.
-type Probe = silent | reads(Reading) | near(Offset)
+// Readings that are `near` the setpoint, or `steady` on it, let soaks end. A `frozen` probe
+// repeats its last answer. A `reload` has the minutes elapsed, and is followed by a tick.
+type Probe = silent | reads(Reading) | near(Offset) | frozen
 type Action = tick(Probe) | steady | reload(Minutes, Probe)
 
 data Leg { from: Level, kind: Kind, minutes: Few }
@@ -26,6 +26,7 @@ data Knobs {
   hysteresis: Few,
   band: Few,
   alarm_minutes: Few,
+  no_change_minutes: Few,
 }
 
 // `dated` is this tick's own time, and `minute` is the latest so far. `loads` is how many loads
@@ -33,6 +34,7 @@ data Knobs {
 data Past {
   dated: Int = 0,
   minute: Int,
+  reading: Int? = none,
   heater: Bool = false,
   cooler: Bool = false,
   is_outside: Bool = false,
@@ -98,6 +100,7 @@ test "the controller agrees with the model" (
     hysteresis: knobs.hysteresis,
     band: knobs.band,
     alarm_after: knobs.alarm_minutes * 1m,
+    no_change_after: knobs.no_change_minutes * 1m,
   }
 
   start = Clock.monotonic()
@@ -124,6 +127,7 @@ test "the controller agrees with the model" (
         :silent => none
         :reads(tenths) => tenths
         :near(offset) => aim + offset
+        :frozen => before.reading
       }
       :steady => aim
     }
@@ -175,6 +179,7 @@ test "the controller agrees with the model" (
     var now = Past {
       dated,
       minute,
+      reading: given,
       heater,
       cooler,
       is_outside: not is_there,
@@ -193,9 +198,15 @@ test "the controller agrees with the model" (
 
     history.push(now)
     left_at = tick_after_last(history, past => not past.is_outside)?.minute
+    changed_at = tick_after_last(history, past => {
+      past.reading != given or not ((past.heater and heater) or (past.cooler and cooler))
+    })?.minute
+
     if left_at is some(since) and minute - since >= knobs.alarm_minutes {
       expect status.alarm
         == if not is_usable { :no_reading } else if error > 0 { :too_warm } else { :too_cold }
+    } else if changed_at is some(since) and 0 < knobs.no_change_minutes <= minute - since {
+      expect status.alarm == :no_change
     } else {
       expect status.alarm is none
     }
