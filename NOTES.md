@@ -1,7 +1,7 @@
 # Notes
 
 ## Open questions
-- **Should a bad reading end a minimum run?** The ticket says that the cooler stays on, and doesn't mention the probe. Rule 4 outranks it, so a reading that's outside the sensor's range stops the cooler at once, and so does a missing one. A probe that often drops out can still cause short runs.
+- **Should a relay that's stuck on raise the alarm for no change, once the ticks have stopped asking for it?** The count goes by what each tick asks for. A stuck heater that's still wanted raises it. A stuck cooler isn't asked for again after a missed command, so it doesn't, though every tick then fails with `:may_be_on`.
 - **What about a clock that stands still?** The ticket only lets go at a tick that's dated earlier than a time already given. One that's dated the same is taken as sound, so a clock that sticks during a minimum run keeps the cooler on until it moves again.
 
 ## Rules that must always hold
@@ -15,12 +15,13 @@
 8. A soak never ends until my beer has been measured at its temperature for all the time that it had left when I started or loaded the profile.
 9. If my beer never gets to a soak's temperature, the alarm is only put off by the travel time. A dead probe's alarm isn't put off at all.
 10. With a sound clock, reaching the setpoint never stops my compressor before its minimum run time is over.
+11. I'm told when a relay has been on for the set time with no change in the reading.
 
 ## Other rules
 - A step includes its first instant and not its last, so a hold or a ramp that takes no time is passed over. A profile that only has those before a soak starts in that soak, and gets no travel time for it.
 - The step before a soak is the one before it in the list, even if it takes no time. So after a hold at 20.0 and one of no duration at 10.0, a soak at 2.0 only stretches the band up to 10.0.
 - A ramp starts from its own first temperature, wherever the step before it ended. Its setpoint is rounded toward that temperature.
-- A time that's earlier than one already given counts as that one, except that the cooler only starts once the tick's own time is past the off-time, and a minimum run doesn't keep it on at such a tick. So after a time that's wrongly far ahead, the profile, a soak's travel time and the alarm's delay stand still until the clock catches up, and a cooler that stops meanwhile stays off.
+- A time that's earlier than one already given counts as that one, except that the cooler only starts once the tick's own time is past the off-time, and a minimum run doesn't keep it on at such a tick. So after a time that's wrongly far ahead, the profile, a soak's travel time and the alarms' delays stand still until the clock catches up, and a cooler that stops meanwhile stays off.
 - A minimum run counts from the time that its first tick was given, even if that's earlier than one already given. A tick that's dated too early doesn't cancel the run: if the cooler stays on, the rest of it still applies.
 - Holds and ramps go by time alone. They don't pause for an alarm, a bad reading or beer that lags behind.
 - A soak counts the whole time between two ticks that find the beer there, however far apart they are, and even if the Rig was switched off between them.
@@ -30,7 +31,7 @@
 - The band's edges are inside it. One reading inside clears the alarm and restarts its delay.
 - A Rig's off-time first counts from its first confirmed command to stop the cooler, in case an earlier program left it on.
 - A Rig sends both relays their state at every tick, even if nothing has changed.
-- Switching a Rig off, or a missed command, doesn't pause the profile or the alarm's delay. Heating and cooling then only start again beyond the hysteresis.
+- Switching a Rig off, or a missed command, doesn't pause the profile or the delay of the band's alarm. Heating and cooling then only start again beyond the hysteresis.
 - `switch_off` begins with the relay that was last switched on, so that the other can't hold it up. If neither has been, it begins with the heater.
 - If the board misses a command at a tick that would have started the cooler, the off-time starts again.
 - A refusal names the first step at fault, and its temperature before its duration.

@@ -27,6 +27,7 @@ test "warm beer is cooled once the compressor has rested" {
 | `min_run_time` (0s) | How long the compressor stays on after a start, even if that overcools the beer. See below. |
 | `hysteresis` (3) | Heating or cooling starts further than this from the setpoint, and ends at the setpoint, unless a minimum run is still going. |
 | `band` (10), `alarm_after` (30m) | The alarm is on once the beer has been further than `band` from the setpoint, or unmeasured, for this long. A soak's travel time stretches the band, as below. |
+| `no_change_after` (2h) | The alarm is `:no_change` once a relay has been on for this long with exactly the same reading. Zero turns that off. See below. |
 
 | Status | What it is |
 |-|-|
@@ -37,9 +38,14 @@ test "warm beer is cooled once the compressor has rested" {
 | `left_in_step` | The time that the running step still has to count, or `none` after the last step. |
 | `is_waiting` | Whether a soak is running and the beer isn't at its temperature. |
 | `elapsed` | How far into the profile this tick is. It leaves out the time that a soak didn't count. |
-| `alarm` | `:too_warm`, `:too_cold`, `:no_reading` or `none`. |
+| `alarm` | `:too_warm`, `:too_cold`, `:no_reading`, `:no_change` or `none`. |
 
-`load` replaces the profile, and keeps the off-time, a minimum run and the alarm's delay running. To carry on after a restart, save `status.elapsed` and pass it to `new` or `load` as `elapsed`. Both refuse a profile that's empty, or has a temperature outside the sensor's range or a soak of no duration.
+`load` replaces the profile, and keeps the off-time, a minimum run and the alarms' delays running. To carry on after a restart, save `status.elapsed` and pass it to `new` or `load` as `elapsed`. Both refuse a profile that's empty, or has a temperature outside the sensor's range or a soak of no duration.
+
+## A frozen probe
+A probe that sticks just off the setpoint keeps a relay on for good, while the beer seems to be inside its band. So the alarm is `:no_change` once every tick for `no_change_after` has had the same relay on and exactly the same reading. Another reading, or that relay going off, restarts the count, even if a Rig only switched it off for a missed command. A new step or profile doesn't. The other alarms outrank it, and **it switches nothing,** so someone has to act on it.
+
+**A probe that jitters isn't noticed,** even if that's only by a tenth. **A weak heater or cooler can raise it too,** with a sound probe, if it can't move the beer by a tenth in that time. So can one that just keeps pace with the room or the yeast.
 
 ## A minimum run time
 Short bursts wear a compressor out, and a noisy probe can cause hundreds in a week. With `min_run_time: 3m`, the cooler stays on for 3 minutes from the tick that started it, even if the beer reaches the setpoint or goes below it. Once that time is up, it stops at or below the setpoint as usual, and the off-time counts from that stop. A new step or a new profile neither ends the run nor restarts it.
@@ -190,8 +196,9 @@ The profile:
 - `is_waiting` is true just when a soak is running and the beer isn't there.
 
 The alarm:
-- It's on just when every tick for at least `alarm_after` has found the beer outside its band or unmeasured. One reading inside restarts the delay, so a probe that misses every other reading can stall a soak and raise no alarm.
+- It's `:too_warm`, `:too_cold` or `:no_reading` just when every tick for at least `alarm_after` has found the beer outside its band or unmeasured. One reading inside restarts the delay, so a probe that misses every other reading can stall a soak and raise no alarm.
 - The band is stretched just while the beer is on its way to a soak. If the beer never gets there, the delay starts by the first tick after the travel time. A dead probe's alarm isn't put off at all.
+- Otherwise it's `:no_change` just when every tick for at least `no_change_after` has had the same relay on and the same reading, unless that setting is zero.
 
 **These rules go by the times that you give, and a wrong clock raises no alarm.** If the clock stands still, so do the profile, the alarm's delay, the off-time and a minimum run, which could freeze the beer. One time that's far ahead moves the profile on, and can end a soak. Then, until the clock catches up, the profile and the alarm's delay stand still, and a cooler that stops stays off. So take your times from `Clock.monotonic()`, as a Rig does.
 
@@ -203,7 +210,7 @@ These hold for each call, whatever the probe and the board answer. That the call
 - A relay is only switched on if the Controller asked for it, after a usable reading, and right after the board has confirmed that the other is off.
 - The off-time counts from after the board has confirmed the stop, and the cooler isn't switched on until it's over. It isn't restarted before the Controller has asked for the cooler again.
 - A minimum run counts from the tick that started it, and carries on through a `load`. `switch_off` or a tick that fails ends it.
-- `switch_off` and a failing board don't affect the profile, a soak's count or travel time, or the alarm's delay. `load` doesn't restart that delay either.
+- `switch_off` and a failing board don't affect the profile, a soak's count or travel time, or the delay of `alarm_after`. They restart the count toward `:no_change` just when the board confirms that its relay is off. `load` restarts neither.
 - After `switch_off`, heating only starts again beyond the hysteresis.
 
 **These rules are about the commands that a Rig sends, and not what the relays do or how long they take.** They rely on a board that confirms truthfully, never acts on a command after it has timed out, and isn't switched by anything else, such as a reset or your own code.

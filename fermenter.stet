@@ -79,12 +79,16 @@ pub data Status {
   is_waiting: Bool,
   // How far into the profile this tick is. It leaves out the time that wasn't counted.
   elapsed: Span,
-  // What's wrong now, if the beer has been outside its band for too long.
+  // What's wrong now, if the beer has been outside its band for too long. Failing that, it's
+  // `:no_change` if a relay has been on for too long with the same reading.
   alarm: Alarm?,
 }
 
 // The beer's way to a soak, from the end temperature of the step before.
 internal data Trip { from: Tenths, since: MonotonicTime, travel_time: Span }
+
+// The latest ticks that have all had the same relay on, and the same reading.
+internal data Plateau { relay: Relay, temperature: Tenths, since: MonotonicTime }
 
 // It's unique because a copy wouldn't know about the stops that the original went on to make.
 pub unique type Controller {
@@ -103,6 +107,7 @@ pub unique type Controller {
   internal readonly was_there: Bool = false,
   // While the beer is on its way to a soak, the alarm's band is stretched to cover this.
   internal readonly trip: Trip? = none,
+  internal readonly plateau: Plateau? = none,
 }
   claim @steps.size > 0 and @target == profile.target_at(@steps, @elapsed)
   claim not (@is_heating and @compressor is :running_since(_))
@@ -127,7 +132,9 @@ pub fn Controller.new(
     result.compressor == :stopped_at(now) and result.outside_since is none
   }
 
-  claim if succeeds { not result.was_there and result.trip is none }
+  claim if succeeds {
+    not result.was_there and result.trip is none and result.plateau is none
+  }
 
   check_profile(settings, steps)
   target = profile.target_at(steps, elapsed)
@@ -142,8 +149,9 @@ pub fn Controller.new(
 }
 
 // Replaces the profile with one that's `elapsed` in at `now`. The relays stay as they are until the
-// next tick, and the compressor's minimum run or off-time and the alarm's delay keep running. `now`
-// is the present, and not a time to begin at. A soak that `elapsed` falls in gets no travel time.
+// next tick, and the compressor's minimum run or off-time and the alarms' delays keep running.
+// `now` is the present, and not a time to begin at. A soak that `elapsed` falls in gets no travel
+// time.
 pub fn Controller.load(edit self, steps: [Step], now: MonotonicTime, elapsed: Span = 0s)
     fails BadProfile {
   claim succeeds == can_follow(@settings, steps)
@@ -265,11 +273,28 @@ pub fn Controller.step(edit self, now: MonotonicTime, reading: Int?) -> Status {
         }
   }
 
-  // The alarm is on just when the beer has been outside its band for long enough.
+  // A plateau goes on for as long as the same relay is on with the same reading.
+  claim if @plateau is some(plateau) {
+    result.is_on(plateau.relay) and result.temperature == plateau.temperature
+  } else {
+    not result.heater and not result.cooler
+  }
+
+  claim if old @plateau is some(before)
+      and result.is_on(before.relay)
+      and result.temperature == before.temperature {
+    @plateau == old @plateau
+  } else if @plateau is some(plateau) {
+    plateau.since == @time
+  }
+
+  // The alarm is on just when the beer has been outside its band, or on a plateau, for long enough.
   claim @outside_since
     == if @excursion_in(result) is none { none } else { some((old @outside_since) else @time) }
   claim if @outside_since is some(since) and @time - since >= @settings.alarm_after {
     result.alarm == @excursion_in(result)
+  } else if @plateau is some(plateau) and 0s < @settings.no_change_after <= @time - plateau.since {
+    result.alarm == :no_change
   } else {
     result.alarm is none
   }
@@ -308,7 +333,8 @@ pub fn Controller.step(edit self, now: MonotonicTime, reading: Int?) -> Status {
   @is_heating = demand is :heat
   @compressor.switch(demand is :cool, now, @time, @settings.min_off_time)
   wait = @compressor.wait_left(now, @settings.min_off_time)
-  alarm = @watch_band(temperature, target.setpoint)
+  band_alarm = @watch_band(temperature, target.setpoint)
+  plateau_alarm = @watch_plateau(temperature)
 
   Status {
     heater: @is_heating,
@@ -320,7 +346,7 @@ pub fn Controller.step(edit self, now: MonotonicTime, reading: Int?) -> Status {
     left_in_step: target.left,
     is_waiting,
     elapsed: @elapsed,
-    alarm,
+    alarm: band_alarm else plateau_alarm,
   }
 }
 
@@ -361,6 +387,25 @@ fn Controller.watch_band(edit self, temperature: Tenths?, setpoint: Tenths) -> A
   since = @outside_since else @time
   @outside_since = since
   if @time - since >= @settings.alarm_after { excursion } else { none }
+}
+
+// A probe that has frozen inside the band would otherwise keep a relay on for good, with no alarm.
+fn Controller.watch_plateau(edit self, temperature: Tenths?) -> Alarm? {
+  before = @plateau.take()
+  tenths = try temperature
+  relay: Relay = match @running() {
+    :heat => :heater
+    :cool => :cooler
+    :idle => return none
+  }
+
+  since = match before {
+    some(plateau) if plateau.relay == relay and plateau.temperature == tenths => plateau.since
+    else => @time
+  }
+
+  @plateau = Plateau { relay, temperature: tenths, since }
+  if 0s < @settings.no_change_after <= @time - since { :no_change } else { none }
 }
 
 fn usable_temperature(settings: Settings, reading: Int?) -> Tenths? {

@@ -1,6 +1,6 @@
 // Proves the compressor, alarm and soak rules for a whole run, in terms of what the controller's
 // user sees. Nothing imports this file.
-import ./fermenter { Alarm, Controller, Settings, Span, Step, Tenths }
+import ./fermenter { Alarm, Controller, Plateau, Settings, Span, Step, Tenths }
 import ./profile { micros_of }
 
 pub type Event = tick(MonotonicTime, Int?) | load(List<Step>, MonotonicTime, Span)
@@ -193,6 +193,9 @@ pub fn watch(
   // The first of the latest checks that are all outside the band.
   spec var first = 0
 
+  // The first of the latest checks that all have the same relay on, and the same reading.
+  spec var steady = 0
+
   for event in events {
     invariant every at in 0..checks.size { checks[at].time <= controller.time }
     invariant 0 <= first <= checks.size and (first == 0 or is_inside(settings, checks[first - 1]))
@@ -217,6 +220,9 @@ pub fn watch(
     invariant controller.outside_since
       == if first < checks.size { some(checks[first].time) } else { none }
 
+    invariant every check in checks { not (check.heater and check.cooler) }
+    invariant is_plateau(checks, steady, controller.plateau)
+
     match event {
       :tick(now, reading) => {
         status = controller.step(now, reading)
@@ -226,6 +232,7 @@ pub fn watch(
 
         if is_at(settings, reading, status.setpoint) { approach = none }
         running = status.step
+        spec earlier = checks
         checks.push(Check {
           time: controller.time,
           reading,
@@ -237,6 +244,17 @@ pub fn watch(
         })
 
         spec first = if is_inside(settings, checks[checks.size - 1]) { checks.size } else { first }
+        spec latest = checks.size - 1
+        spec steady = if latest > 0 and is_unchanged(checks[latest - 1], checks[latest]) {
+          steady
+        } else {
+          latest
+        }
+
+        proof stall_is_a_long_plateau(settings, checks, steady, controller.plateau)
+        prove every at in 0..latest {
+          is_stalled(settings, checks, at) == is_stalled(settings, earlier, at)
+        }
       }
       :load(next, now, elapsed) => {
         controller.load(next, now, elapsed) catch _ { continue }
@@ -306,6 +324,42 @@ spec fn is_stalled(settings: Settings, checks: [Check], at: Int) -> Bool {
 // Whether two checks have the same relay on, and the same reading.
 spec fn is_unchanged(a: Check, b: Check) -> Bool {
   ((a.heater and b.heater) or (a.cooler and b.cooler)) and a.reading == b.reading
+}
+
+// Whether the controller's plateau is the latest checks, from `first` on.
+spec fn is_plateau(checks: [Check], first: Int, plateau: Plateau?) -> Bool {
+  current = plateau
+    else return if checks.last() is some(latest) {
+      not latest.heater and not latest.cooler
+    } else {
+      true
+    }
+
+  0 <= first < checks.size
+    and checks[first].time == current.since
+    and (first == 0 or not is_on(checks[first - 1], current))
+    and every at in first..checks.size {
+      is_on(checks[at], current) and current.since <= checks[at].time
+    }
+}
+
+spec fn is_on(check: Check, plateau: Plateau) -> Bool {
+  check.reading == plateau.temperature
+    and if plateau.relay is :heater { check.heater } else { check.cooler }
+}
+
+proof fn stall_is_a_long_plateau(
+  settings: Settings,
+  checks: [Check],
+  first: Int,
+  plateau: Plateau?,
+) {
+  require checks.size > 0, is_plateau(checks, first, plateau)
+  require not (checks[checks.size - 1].heater and checks[checks.size - 1].cooler)
+
+  claim is_stalled(settings, checks, checks.size - 1)
+    == (plateau is some(current)
+      and 0s < settings.no_change_after <= checks[checks.size - 1].time - current.since)
 }
 
 pub data Sample { time: MonotonicTime, reading: Int?, step: Size? }

@@ -72,6 +72,8 @@ pub fn Rig.new(settings: Settings, steps: [Step], elapsed: Span = 0s) -> Rig fai
     not result.controller.was_there and result.controller.trip is none
   }
 
+  claim if succeeds { result.controller.plateau is none }
+
   claim if succeeds { result.last_status is none }
 
   var controller = Controller.new(settings, steps, Clock.monotonic(), elapsed)
@@ -95,7 +97,7 @@ pub fn Rig.load(edit self, steps: [Step], elapsed: Span = 0s) fails BadProfile u
     identical(self, old self)
   }
 
-  // The settings, the heating, the compressor's times and the alarm's delay all carry on.
+  // The settings, the heating, the compressor's times and the alarms' delays all carry on.
   claim differs_only_in_profile(@controller, old @controller)
 
   claim @last_status == old @last_status
@@ -147,12 +149,14 @@ pub fn Rig.tick(edit self) -> Status fails RelayFault uses Probe, Relays, Clock 
   // No fault of the board hides the alarm, or the place in the profile.
   claim last Controller.step returned status and @last_status == status
 
-  // The profile, its time and the alarm's delay are as the step left them, even after a failure.
+  // The profile, its time and the band's delay are as the step left them, even after a failure.
+  // So is a plateau, unless the board has confirmed that its relay is off.
   claim every Controller.step(stepped) returned status {
     identical(@controller, Controller {
       ..stepped,
       is_heating: succeeds and status.heater,
       compressor: @controller.compressor,
+      plateau: plateau_after_commands(stepped.plateau),
     })
   }
 
@@ -219,11 +223,13 @@ pub fn Rig.switch_off(edit self) fails RelayFault uses Relays, Clock {
   claim succeeds
     == (Relays.set(:heater, false) returned :done and Relays.set(:cooler, false) returned :done)
 
-  // Heating has stopped. The settings, the profile, its time and the alarm's delay all carry on.
+  // Heating has stopped. The settings, the profile, its time and the band's delay all carry on.
+  // So does a plateau, unless the board has confirmed that its relay is off.
   claim identical(@controller, Controller {
     ..old @controller,
     is_heating: false,
     compressor: @controller.compressor,
+    plateau: plateau_after_commands(old @controller.plateau),
   })
 
   // A minimum run is over, and an off-time that's under way isn't started again.
@@ -249,8 +255,11 @@ fn Rig.switch_on(edit self, relay: Relay) -> Bool {
   set_relay(relay, true)
 }
 
+// A relay that doesn't confirm may be stuck on, so its count toward `:no_change` carries on.
 fn Rig.stop(edit self, relay: Relay) -> Bool {
-  if relay is :cooler { @stop_cooler() } else { set_relay(:heater, false) }
+  is_off = if relay is :cooler { @stop_cooler() } else { set_relay(:heater, false) }
+  if is_off and @controller.plateau?.relay == relay { @controller.plateau = none }
+  is_off
 }
 
 // The compressor may run until the board answers, so its off-time is counted from then.
@@ -274,6 +283,14 @@ fn set_relay(relay: Relay, is_on: Bool) -> Bool { Relays.set(relay, is_on) is :d
 
 spec fn Status.is_on(self, relay: Relay) -> Bool {
   if relay is :heater { @heater } else { @cooler }
+}
+
+spec fn plateau_after_commands(before: Plateau?) -> Plateau? {
+  if before is some(plateau) and Relays.set(plateau.relay, false) returned :done {
+    none
+  } else {
+    before
+  }
 }
 
 // Whether a call that took the compressor's record from `was` to `now` kept it true to the commands

@@ -12,7 +12,15 @@ type Few = Int where 0 <= it <= 4
 type Action = tick(Level) | silent_tick | load(Plan) | switch_off_and_tick
 
 data Plan { from: Level, to: Level, minutes: Few, elapsed_minutes: Few, travel_minutes: Few? }
-data Knobs { off_minutes: Few, run_minutes: Few, hysteresis: Few, band: Few, alarm_minutes: Few }
+
+data Knobs {
+  off_minutes: Few,
+  run_minutes: Few,
+  hysteresis: Few,
+  band: Few,
+  alarm_minutes: Few,
+  no_change_minutes: Few,
+}
 
 fn Plan.steps(self) -> List<Step> {
   var steps: List<Step> = [:hold(@from, 2m), :ramp(@from, @to, @minutes * 1m)]
@@ -35,6 +43,7 @@ test "a rig with a working board agrees with a bare controller" (
     hysteresis: knobs.hysteresis,
     band: knobs.band,
     alarm_after: knobs.alarm_minutes * 1m,
+    no_change_after: knobs.no_change_minutes * 1m,
   }
 
   var steps: List<Step> = [:hold(4, 3m), :ramp(2, 6, 8m)]

@@ -61,7 +61,10 @@ test "a soak stands still while the beer strays or is unmeasured, and keeps what
 
 test "with a dead cooler, the alarm follows the travel time and the soak waits without limit" {
   var controller = crashing()
-  for time in [11h + 59m, 12h, 12h + 29m] { _ = quietly(edit controller, time, 200) }
+  for time in [11h + 59m, 12h, 12h + 29m] {
+    expect controller.step(at(time), 200).alarm == :no_change
+  }
+
   expect controller.step(at(12h + 30m), 200).alarm == :too_warm
   status = controller.step(at(500h), 200)
   expect place(status) == (1, 20, 1h, 4h, true) and status.alarm == :too_warm and status.cooler
@@ -183,7 +186,11 @@ test "a profile that starts in a soak gets no travel time for it" {
 
 test "a profile that starts just before a soak gets its travel time, from the first tick" {
   var controller = Controller.new(settings, crash, at(0s), elapsed: 1h - 1us)
-  for time in [5h, 15h - 1us, 15h, 15h + 30m - 1us] { _ = quietly(edit controller, time, 150) }
+  _ = quietly(edit controller, 5h, 150)
+  for time in [15h - 1us, 15h, 15h + 30m - 1us] {
+    expect controller.step(at(time), 150).alarm == :no_change
+  }
+
   expect controller.step(at(15h + 30m), 150).alarm == :too_warm
 }
 
@@ -205,6 +212,7 @@ test "the band stretches from where the step before ends, even one that's passed
 test "each soak gets its own travel time" {
   steps: List<Step> = [:soak(200, 1h, 9h), :soak(20, 1h, 2h)]
   var controller = Controller.new(settings, steps, at(0s))
-  for time in [0h, 1h, 2h, 3h] { _ = quietly(edit controller, time, 200) }
+  for time in [0h, 1h, 2h] { _ = quietly(edit controller, time, 200) }
+  expect controller.step(at(3h), 200).alarm == :no_change
   expect controller.step(at(3h + 30m), 200).alarm == :too_warm
 }
