@@ -1,13 +1,8 @@
 #!/usr/bin/env python3
 # Puts the README's examples in programs that add this package, as a user would, and runs them.
-import re
-import subprocess
 import tempfile
-from pathlib import Path
 
-package = Path.cwd()
-readme = (package / "README.md").read_text()
-stepping, soaks, program, profile_test = re.findall(r"```stet\n(.*?)```", readme, re.DOTALL)
+from support.app import App, profile_test, program, soaks, stepping
 
 stuck_relay_test = """
 test "the program logs the alarm while a relay is stuck" with fermenter {
@@ -24,21 +19,10 @@ test "the program logs the alarm while a relay is stuck" with fermenter {
 """
 
 with tempfile.TemporaryDirectory() as folder:
-    app = Path(folder)
-
-    def stet(*args):
-        subprocess.run(["stet", *args], cwd=app, check=True)
-
-    stet("new", ".", "tool", "empty")
-    stet("add", str(package), "brew/fermenter")
-
-    # These are the two grants that the README asks for.
-    limits = (app / "package.stet").read_text().replace("may run nothing", "may edit hardware")
-    (app / "package.stet").write_text(limits + "  may use Clock\n")
-
+    app = App(folder)
     imports = "import brew/fermenter { Relays }\nimport system { FakeLog }\n"
-    (app / "src/stepping.tests").write_text(stepping)
-    (app / "src/soaks.tests").write_text(soaks)
-    (app / "src/main.stet").write_text(program)
-    (app / "src/main.tests").write_text(imports + profile_test + stuck_relay_test)
-    stet("test")
+    app.write("stepping.tests", stepping)
+    app.write("soaks.tests", soaks)
+    app.write("main.stet", program)
+    app.write("main.tests", imports + profile_test + stuck_relay_test)
+    app.stet("test")

@@ -1,0 +1,36 @@
+# A program that adds this package, as a user's would, for the README's examples to go in.
+import re
+import subprocess
+from pathlib import Path
+
+package = Path.cwd()
+readme = (package / "README.md").read_text()
+stepping, soaks, program, profile_test = re.findall(r"```stet\n(.*?)```", readme, re.DOTALL)
+
+
+class App:
+    def __init__(self, folder):
+        self.folder = Path(folder)
+        self.stet("new", ".", "tool", "empty")
+        self.stet("add", str(package), "brew/fermenter")
+
+        # These are the two grants that the README asks for.
+        limits = self.folder / "package.stet"
+        granted = limits.read_text().replace("may run nothing", "may edit hardware")
+        limits.write_text(granted + "  may use Clock\n")
+
+    def stet(self, *args):
+        subprocess.run(["stet", *args], cwd=self.folder, check=True)
+
+    def write(self, name, text):
+        (self.folder / "src" / name).write_text(text)
+
+    # Builds the README's program, with each (old, new) text replaced, and returns its path.
+    def build(self, name, *changes):
+        source = program
+        for old, new in changes:
+            assert source.count(old) == 1, old
+            source = source.replace(old, new)
+        self.write("main.stet", source)
+        self.stet("build")
+        return (self.folder / "tmp/main").rename(self.folder / name)

@@ -1,0 +1,72 @@
+# Runs a build of the README's program on files that stand in for the hardware.
+import subprocess
+import sys
+import tempfile
+import time
+import traceback
+from concurrent.futures import ThreadPoolExecutor
+from pathlib import Path
+
+# How much later than its due time something may happen on a busy machine, in seconds.
+slack = 3
+
+
+def wait_until(test, seconds, what):
+    deadline = time.monotonic() + seconds
+    while not test():
+        assert time.monotonic() < deadline, f"after {seconds} s, still waiting until {what}"
+        time.sleep(0.05)
+
+
+# Entering it starts the program on beer that's cold, and waits until the heater is on.
+class Heating:
+    def __init__(self, command, degrees, **options):
+        self.scratch = tempfile.TemporaryDirectory()
+        self.folder = Path(self.scratch.name).resolve() / "run"
+        (self.folder / "hardware").mkdir(parents=True)
+        self.file("heater").write_text("0")
+        self.file("cooler").write_text("0")
+        self.set_probe(degrees)
+        options.setdefault("stderr", subprocess.DEVNULL)
+        self.process = subprocess.Popen(command, cwd=self.folder, **options)
+
+    def __enter__(self):
+        try:
+            wait_until(lambda: self.relays() == {"heater"}, 10, "the heater is on")
+        except AssertionError:
+            self.__exit__()
+            raise
+        return self
+
+    def __exit__(self, *_):
+        self.process.kill()
+        self.process.wait()
+        self.scratch.cleanup()
+
+    def file(self, device):
+        return self.folder / "hardware" / device
+
+    def set_probe(self, degrees):
+        draft = self.folder / "draft"
+        draft.write_text(f"{round(degrees * 1000)}\n")
+        draft.rename(self.file("probe"))
+
+    # The relays that are on.
+    def relays(self):
+        return {relay for relay in ("heater", "cooler") if self.file(relay).read_text() != "0"}
+
+    def expect_clean_end(self):
+        wait_until(lambda: self.process.poll() is not None, slack, "the program has ended")
+        assert not self.relays(), f"it ended with {self.relays()} on"
+        assert self.process.returncode == 0, f"it ended with {self.process.returncode}"
+
+
+# Runs each (function, arguments…) side by side, since they mostly wait, and fails if any does.
+def run_cases(cases):
+    with ThreadPoolExecutor(len(cases)) as pool:
+        outcomes = [pool.submit(*case) for case in cases]
+    for (function, _, *args), outcome in zip(cases, outcomes):
+        if error := outcome.exception():
+            reason = "".join(traceback.format_exception_only(error)).strip()
+            print(f"FAILED {function.__name__}{args}: {reason}", file=sys.stderr)
+    sys.exit(any(outcome.exception() for outcome in outcomes))
