@@ -7,16 +7,24 @@ with fermenter
 
 const settings = Settings { sensor_min: -550, sensor_max: 1250, min_off_time: 10s }
 
-type Outcome = prompt | slow | too_slow | lost | unconfirmed
+type Outcome = prompt | slow | too_slow | lost | unconfirmed | hung
 type Seconds = Int where 0 <= it <= 12
 type Action = cold | right | warm | very_warm | unplugged | switch_off | reload
 
-// Gives each command the next of its outcomes, and works properly once those have run out.
-type UnreliableBoard { outcomes: List<Outcome> }
+// Gives each command the next of its outcomes, and works properly once those have run out. A
+// command that has hung takes effect just before the next prompt one, and its relay fails until
+// then.
+type UnreliableBoard { outcomes: List<Outcome>, hung: List<(Relay, Bool)> = [] }
 
 UnreliableBoard is Relays {
   fn set(edit self, relay: Relay, is_on: Bool) -> Relays.set {
-    match @outcomes.pop() else Outcome.prompt {
+    outcome = @outcomes.pop() else Outcome.prompt
+    if outcome is :prompt {
+      while @hung.pop() is some((late, state)) { _ = Relays.set(late, state) }
+    }
+
+    if @hung.any(command => command.0 == relay) { return :failed }
+    match outcome {
       :prompt => Relays.set(relay, is_on)
       :slow => {
         _ = tasks.sleep(4s)
@@ -30,6 +38,10 @@ UnreliableBoard is Relays {
       :lost => :failed
       :unconfirmed => {
         _ = Relays.set(relay, is_on)
+        :failed
+      }
+      :hung => {
+        @hung.push((relay, is_on))
         :failed
       }
     }

@@ -51,9 +51,13 @@ class Heating:
         draft.write_text(f"{round(degrees * 1000)}\n")
         draft.rename(self.file("probe"))
 
-    # The relays that are on.
+    # The relays that are on. It looks twice, so as not to mix states from either side of a switch.
     def relays(self):
-        return {relay for relay in ("heater", "cooler") if self.file(relay).read_text() != "0"}
+        def look():
+            return {relay for relay in ("heater", "cooler") if self.file(relay).read_text() != "0"}
+
+        first = look()
+        return first if look() == first else self.relays()
 
     def expect_clean_end(self):
         wait_until(lambda: self.process.poll() is not None, slack, "the program has ended")
