@@ -34,5 +34,6 @@
 - Switching a Rig off, or a missed command, doesn't pause the profile or the delay of the band's alarm. Heating and cooling then only start again beyond the hysteresis.
 - `switch_off` begins with the relay that was last switched on, so that the other can't hold it up. If neither has been, it begins with the heater.
 - If the board misses a command at a tick that would have started the cooler, the off-time starts again.
+- The README's program writes a relay's file in place, under a lock. Another program that holds that lock makes the command time out.
 - A refusal names the first step at fault, and its temperature before its duration.
 - A profile that's refused leaves the old one running, with a soak's count and travel time as they were.

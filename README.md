@@ -94,7 +94,7 @@ test "a brewer moves on from a soak that the beer can't reach" {
 **Moving on.** To skip the rest of a soak, load the same profile with `elapsed` at the soak's end, as above. A Rig's `load` does the same. If the next step is a soak too, it gets no travel time. If there's no next step, the soak's temperature is still held, so load a profile with one that the beer can reach.
 
 ## Driving hardware
-A `Rig` also does the reading and switching, through the ports `Probe` and `Relays`. It switches one relay off before the other goes on, and counts the off-time from when the board confirms the stop. A minimum run counts from the tick, so it includes the time that the board takes to start the cooler. If the board misses a command, `tick` tries to switch both relays off, and then fails. Each device gets 5 seconds to answer.
+A `Rig` also does the reading and switching, through the ports `Probe` and `Relays`. It switches one relay off before the other goes on, and counts the off-time from when the board confirms the stop. A minimum run counts from the tick, so it includes the time that the board takes to start the cooler. If the board misses a command, `tick` tries to switch both relays off, and then fails. Each reading and each command gets 5 seconds, as [below](#what-the-5-seconds-cover).
 
 A stuck relay fails every tick, just when the beer is most at risk. So take the alarm, and the `elapsed` that you save, from `rig.last_status`, which every tick sets. After a failure, its `heater` and `cooler` are only what was asked for.
 
@@ -104,6 +104,7 @@ A Rig reads the clock, so the package's entry in your package.stet needs `may us
 
 ```stet
 import brew/fermenter { Settings, Step }
+import cores
 import io
 import sockets
 import tasks
@@ -115,7 +116,7 @@ type Hardware {}
 
 Hardware is fermenter.Probe {
   fn read(self) -> fermenter.Probe.read {
-    contents = io.read("hardware/probe") catch _ { return :failed }
+    contents = cores.without_blocking(() => io.read("hardware/probe")) catch _ { return :failed }
     thousandths = contents.trim().to_int() else return :failed
     :tenths(thousandths / 100)
   }
@@ -123,7 +124,13 @@ Hardware is fermenter.Probe {
 
 Hardware is fermenter.Relays {
   fn set(self, relay: fermenter.Relay, is_on: Bool) -> fermenter.Relays.set {
-    io.save("hardware/{relay.name}", if is_on { "1" } else { "0" }) catch _ { return :failed }
+    // A write that hangs keeps its lock, so no later command can overtake it.
+    cores.without_blocking(() => {
+      pin = io.open_to_write("hardware/{relay.name}", durable: false)
+      pin.lock()
+      pin.write_at(0, if is_on { "1" } else { "0" })
+    }) catch _ { return :failed }
+
     :done
   }
 }
@@ -150,9 +157,16 @@ fn main() {
 
 For real devices, put their own paths under /sys in the code and in the limits. Links to them from the folder are refused.
 
-A Rig never reads the relays back, so it only knows what your provider answers. A provider must never act on a command after that has timed out, or both relays could be on until the next tick. And one whose board has reset must fail its next command, so that the compressor gets its off-time.
+A Rig never reads the relays back, so it only knows what your provider answers. One whose board has reset must fail its next command, so that the compressor gets its off-time.
 
 Nothing makes a program call `switch_off`. The relays stay as they are between ticks, and if the program ends without it or is killed, as by a second Ctrl-C. Only a cutout in the hardware can cover that.
+
+### What the 5 seconds cover
+They cover the Rig's wait for one answer from a provider. After that, a reading counts as missing and both relays are told to go off, and a command counts as missed. They're for each call and not the whole tick, which makes up to five.
+
+- **They only interrupt a provider that's waiting,** as in a sleep or on a socket. A plain call on a file that hangs in the operating system stops the whole program, with the relays as they are, and signals go unanswered. So make such calls inside `cores.without_blocking`, in the provider itself, as above. Write a relay's file in place, since the rename in `io.save` can block even there. Each call that hangs keeps a thread until it ends.
+- **They don't call a write back.** One that has timed out may still switch its relay, at any time. Until it's over, a provider must not confirm any other command for that relay, or both relays could end up on. The lock above sees to that.
+- **They can't switch off a relay whose own write hangs.** The other one is switched off and stays off, and every tick fails with `:may_be_on`. Once the write ends, the next command puts the relay right. If the program has ended by then, nothing does.
 
 ## Testing a profile without hardware
 A test that says `with fermenter` gets a fake probe and relay board, on beer that warms and cools. Time is simulated, so days pass at once. Put this in the .tests file beside the program above:
@@ -213,13 +227,14 @@ These hold for each call, whatever the probe and the board answer. That the call
 - `switch_off` and a failing board don't affect the profile, a soak's count or travel time, or the delay of `alarm_after`. They restart the count toward `:no_change` just when the board confirms that its relay is off. `load` restarts neither.
 - After `switch_off`, heating only starts again beyond the hysteresis.
 
-**These rules are about the commands that a Rig sends, and not what the relays do or how long they take.** They rely on a board that confirms truthfully, never acts on a command after it has timed out, and isn't switched by anything else, such as a reset or your own code.
+**These rules are about the commands that a Rig sends, and not what the relays do or how long they take.** They rely on a board that confirms truthfully, confirms nothing for a relay while an earlier command could still switch it, and isn't switched by anything else, such as a reset or your own code.
 
 ### Panics
 Nothing in a Controller or a Rig can panic. Your own call can, if it passes a negative duration or a number outside its type, so check outside input with `Span.of`, `Tenths.of` and `Margin.of`. That's the only thing that's checked at run time.
 
 ## What's only tested
 - That the Rig's calls add up over a whole run. It's compared with a bare Controller on generated runs, as the Controller is with a separate model.
-- What the relays really do. The Rig is run against a board that's slow, loses commands and fails to confirm them, and never gets both relays on or restarts the compressor early. On that board, only switching off, a missed command or a bad reading cuts a minimum run short.
-- That each device gets 5 seconds to answer, and that a canceled task can still switch off a relay that the Rig switched on, even if the other one hangs.
+- What the relays really do. The Rig is run against a board that's slow, loses commands, acts on them late and fails to confirm them, and never gets both relays on or restarts the compressor early. On that board, only switching off, a missed command or a bad reading cuts a minimum run short.
+- That each call gets 5 seconds, and that a canceled task can still switch off a relay that the Rig switched on, even if the other one hangs.
+- That the program above switches off when its probe or its other relay hangs in the operating system, and that a late write doesn't put both relays on. test/hangs.py uses strace for that, and is skipped without it.
 - The settings' defaults, the failures' messages, the fake, the demo and the examples above. Nothing has been run on real hardware.

@@ -2,7 +2,8 @@
 part of fermenter
 
 // How long the probe or the board gets to answer. A device that hangs would otherwise hold up the
-// tick, and leave a relay on. It's several times the 750 ms that a DS18B20 probe takes.
+// tick, and leave a relay on. It's several times the 750 ms that a DS18B20 probe takes. It only
+// interrupts a wait, so a provider has to make its calls on files inside `cores.without_blocking`.
 pub const device_timeout = 5s
 
 pub type Relay = heater | cooler
@@ -11,9 +12,10 @@ pub port Probe {
   read() within device_timeout -> tenths(Int) | failed
 }
 
-// A provider returns `:done` only once the relay is in the state that was asked for. It mustn't
-// act on a command after that has timed out, since the rig may have sent others by then. If its
-// board has reset, it must fail the next command, so that the compressor gets its off-time.
+// A provider returns `:done` only once the relay is in the state that was asked for. A command
+// that has timed out may still take effect, but until it can't, no other for that relay may be
+// confirmed, or the rig could switch the other relay on. If its board has reset, it must fail the
+// next command, so that the compressor gets its off-time.
 pub port Relays {
   set(relay: Relay, is_on: Bool) within device_timeout -> done | failed
 }
