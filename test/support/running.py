@@ -1,4 +1,5 @@
 # Runs a build of the README's program on files that stand in for the hardware.
+import signal
 import subprocess
 import sys
 import tempfile
@@ -9,6 +10,10 @@ from pathlib import Path
 
 # How much later than its due time something may happen on a busy machine, in seconds.
 slack = 3
+
+# The program leaves a signal alone if it starts with that one ignored, as under nohup or `&`.
+for sign in (signal.SIGINT, signal.SIGQUIT, signal.SIGHUP):
+    signal.signal(sign, signal.SIG_DFL)
 
 
 def wait_until(test, seconds, what):
