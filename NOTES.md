@@ -35,5 +35,6 @@
 - `switch_off` begins with the relay that was last switched on, so that the other can't hold it up. If neither has been, it begins with the heater.
 - If the board misses a command at a tick that would have started the cooler, the off-time starts again.
 - The README's program writes a relay's file in place, under a lock. Another program that holds that lock makes the command time out.
+- The README's program exits with 0 after any signal that it catches, unless it couldn't switch off. It doesn't count the lines that it drops.
 - A refusal names the first step at fault, and its temperature before its duration.
 - A profile that's refused leaves the old one running, with a soak's count and travel time as they were.

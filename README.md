@@ -105,7 +105,10 @@ A Rig reads the clock, so the package's entry in your package.stet needs `may us
 ```stet
 import brew/fermenter { Settings, Step }
 import cores
+import error
+import exec { Exec }
 import io
+import net { Net }
 import sockets
 import tasks
 
@@ -129,10 +132,21 @@ Hardware is fermenter.Relays {
       pin = io.open_to_write("hardware/{relay.name}", durable: false)
       pin.lock()
       pin.write_at(0, if is_on { "1" } else { "0" })
-    }) catch _ { return :failed }
+    }) catch _ {
+      return :failed
+    }
 
     :done
   }
+}
+
+// The usual log waits for its reader, which would hold up the ticks. This one never does.
+type DroppingLog { stream: net.ConnId }
+
+DroppingLog is Log {
+  forward record, is_enabled
+
+  fn line(self, line: LogLine) { _ = Net.write_some(@stream, "{line}\n") }
 }
 
 fn tick_and_report(edit rig: fermenter.Rig) {
@@ -140,26 +154,35 @@ fn tick_and_report(edit rig: fermenter.Rig) {
   if rig.last_status?.alarm is some(alarm) { Log.line("alarm: {alarm}") }
 }
 
+fn tick_until_canceled(edit rig: fermenter.Rig, log: DroppingLog) {
+  while not tasks.is_canceled() {
+    with Log = log { tick_and_report(edit rig) }
+    _ = tasks.sleep(10s)
+  }
+}
+
 fn main() {
   var rig = fermenter.Rig.new(settings, ale)
+  :ok(stream) = Exec.standard_stream(:error) else fail error.other("can't open the log")
   with fermenter.Probe, fermenter.Relays = (Hardware {}) {
-    _ = sockets.until_signal([:int, :term, :hup], 10s, () => {
-      while not tasks.is_canceled() {
-        tick_and_report(edit rig)
-        _ = tasks.sleep(10s)
-      }
-    })
+    sockets.receive_signals([:tstp], ctrl_z => {
+      _ = sockets.until_signal([:int, :quit, :term, :hup], 10s, () => {
+        tasks.race(() => tick_until_canceled(edit rig, DroppingLog { stream }), () => ctrl_z.next())
+      })
 
-    rig.switch_off()
+      rig.switch_off()
+    })
   }
 }
 ```
 
 For real devices, put their own paths under /sys in the code and in the limits. Links to them from the folder are refused.
 
+Ctrl-C, Ctrl-\\, Ctrl-Z, SIGTERM and SIGHUP each end this program with both relays off. While nobody is reading its log, as after Ctrl-S, lines are dropped or cut short, and it goes on ticking. An alarm that's still on is logged again at the next tick. Only print with `Log.line`, since other ways still wait for their reader. So does a log that goes to a file, if its disk hangs.
+
 A Rig never reads the relays back, so it only knows what your provider answers. One whose board has reset must fail its next command, so that the compressor gets its off-time.
 
-Nothing makes a program call `switch_off`. The relays stay as they are between ticks, and if the program ends without it or is killed, as by a second Ctrl-C. Only a cutout in the hardware can cover that.
+Nothing makes a program call `switch_off`. The relays stay as they are between ticks, and if the program ends without it, is killed, as by a second Ctrl-C, or is stopped by a signal that it can't catch, such as SIGSTOP. Only a cutout in the hardware can cover that.
 
 ### What the 5 seconds cover
 They cover the Rig's wait for one answer from a provider. After that, a reading counts as missing and both relays are told to go off, and a command counts as missed. They're for each call and not the whole tick, which makes up to five.
@@ -237,4 +260,5 @@ Nothing in a Controller or a Rig can panic. Your own call can, if it passes a ne
 - What the relays really do. The Rig is run against a board that's slow, loses commands, acts on them late and fails to confirm them, and never gets both relays on or restarts the compressor early. On that board, only switching off, a missed command or a bad reading cuts a minimum run short.
 - That each call gets 5 seconds, and that a canceled task can still switch off a relay that the Rig switched on, even if the other one hangs.
 - That the program above switches off when its probe or its other relay hangs in the operating system, and that a late write doesn't put both relays on. test/hangs.py uses strace for that, and is skipped without it.
+- That the program above ends with both relays off at each of those keys and signals, and that output that nobody reads doesn't hold it up.
 - The settings' defaults, the failures' messages, the fake, the demo and the examples above. Nothing has been run on real hardware.
