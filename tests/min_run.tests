@@ -130,6 +130,22 @@ test "a run that starts while the clock is catching up counts from its own tick"
   expect tick(edit controller, 601m, 180) == :idle
 }
 
+test "a minimum run lets go of beer that falls by more than a degree while the clock is stuck" {
+  var controller = cooling_since(5m)
+  expect tick(edit controller, 6m, 180) == :cooling
+  expect tick(edit controller, 6m, 170) == :cooling
+  expect tick(edit controller, 6m, 169) == :heating
+}
+
+test "a clock that's only coarse doesn't end a minimum run" {
+  var controller = cooling_since(5m)
+  for (time, reading) in [(5m, 180), (6m, 172), (6m, 165), (7m, 160)] {
+    expect tick(edit controller, time, reading) == :cooling
+  }
+
+  expect tick(edit controller, 8m, 160) == :heating
+}
+
 test "beer that a minimum run overcools still raises the alarm" {
   var controller =
     Controller.new(Settings { ..settings, min_run_time: 2h }, [:hold(180, 96h)], at(0s))
