@@ -7,7 +7,13 @@ pub type Event = tick(MonotonicTime, Int?) | load(List<Step>, MonotonicTime, Spa
 
 // `given` is the time that the caller passed, and `time` is the latest that any call has.
 // `excess` is how far the beer was above the setpoint, if the reading was in the sensor's range.
-pub data Output { given: MonotonicTime, time: MonotonicTime, cooler: Bool, excess: Int? = none }
+pub data Output {
+  given: MonotonicTime,
+  time: MonotonicTime,
+  cooler: Bool,
+  reading: Int? = none,
+  excess: Int? = none,
+}
 
 // Returns the cooler's state at start-up and after each tick.
 pub fn run(
@@ -48,6 +54,15 @@ pub fn run(
     }
   }
 
+  // Nor is it cooled once it has fallen by more than a degree while the clock stood still.
+  claim if succeeds {
+    every at in 0..result.size {
+      if result[at].cooler and (result[at].excess else 0) <= 0 {
+        fall_in_no_time(result[..=at]) <= 10
+      }
+    }
+  }
+
   claim if succeeds {
     result.size == 1 + events.count(event => event is :tick(_, _)) and not result[0].cooler
   }
@@ -81,7 +96,13 @@ pub fn run(
         status = controller.step(now, reading)
         excess = excess_over(settings, reading, status.setpoint)
         spec started = if outputs[outputs.size - 1].cooler { started } else { outputs.size }
-        outputs.push(Output { given: now, time: controller.time, cooler: status.cooler, excess })
+        outputs.push(Output {
+          given: now,
+          time: controller.time,
+          cooler: status.cooler,
+          reading,
+          excess,
+        })
       }
       :load(next, now, elapsed) => controller.load(next, now, elapsed) catch _ { continue }
     }
@@ -102,6 +123,23 @@ spec fn is_run(outputs: [Output], first: Int, last: Int) -> Bool {
   0 < first <= last < outputs.size
     and not outputs[first - 1].cooler
     and every at in first..=last { outputs[at].cooler }
+}
+
+// How far the last tick's reading is below the first usable one that was given the same time.
+spec fn fall_in_no_time(outputs: [Output]) -> Int {
+  first = first_reading(outputs) else return 0
+  first - (outputs.last()?.reading else first)
+}
+
+// The first usable reading among the latest successive ticks that have the same time.
+spec fn first_reading(outputs: [Output]) -> Int? {
+  latest = try outputs.last()
+  earlier = outputs[..outputs.size - 1]
+  if earlier.last()?.given == latest.given and first_reading(earlier) is some(first) {
+    return first
+  }
+
+  if latest.excess is none { none } else { latest.reading }
 }
 
 spec fn is_stop(outputs: [Output], at: Int) -> Bool {

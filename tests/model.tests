@@ -8,11 +8,13 @@ type Few = Int where 0 <= it <= 4
 type Minutes = Int where 0 <= it <= 12
 type Offset = Int where -3 <= it <= 3
 type Gap = Int where -1 <= it <= 4
+type Fall = Int where 4 <= it <= 11
 type Kind = hold | ramp_to(Level) | soak(Minutes)
 
 // Readings that are `near` the setpoint, or `steady` on it, let soaks end. A `frozen` probe
-// repeats its last answer. A `reload` has the minutes elapsed, and is followed by a tick.
-type Probe = silent | reads(Reading) | near(Offset) | frozen
+// repeats its last answer, and one that `falls` is that far below it. A `reload` has the minutes
+// elapsed, and is followed by a tick.
+type Probe = silent | reads(Reading) | near(Offset) | frozen | falls(Fall)
 type Action = tick(Probe) | steady | reload(Minutes, Probe)
 
 data Leg { from: Level, kind: Kind, minutes: Few }
@@ -27,6 +29,8 @@ data Knobs {
   band: Few,
   alarm_minutes: Few,
   no_change_minutes: Few,
+  // This leaves room for a reading to fall by more than a degree.
+  has_deep_sensor: Bool,
 }
 
 // `dated` is this tick's own time, and `minute` is the latest so far. `loads` is how many loads
@@ -35,6 +39,7 @@ data Past {
   dated: Int = 0,
   minute: Int,
   reading: Int? = none,
+  is_usable: Bool = false,
   heater: Bool = false,
   cooler: Bool = false,
   is_outside: Bool = false,
@@ -93,7 +98,7 @@ test "the controller agrees with the model" (
   rows = timetable(legs)
   last_temperature = legs[legs.size - 1].to()
   settings = Settings {
-    sensor_min: 0,
+    sensor_min: if knobs.has_deep_sensor { -30 } else { 0 },
     sensor_max: 12,
     min_off_time: knobs.off_minutes * 1m,
     min_run_time: knobs.run_minutes * 1m,
@@ -128,13 +133,14 @@ test "the controller agrees with the model" (
         :reads(tenths) => tenths
         :near(offset) => aim + offset
         :frozen => before.reading
+        :falls(tenths) => (before.reading else aim) - tenths
       }
       :steady => aim
     }
 
     status = controller.step(start + dated * 1m, given)
-    reading = given else -1
-    is_usable = 0 <= reading <= 12
+    reading = given else 99
+    is_usable = settings.sensor_min <= reading <= 12
 
     // Each minute counts unless it's in a soak that these two ticks didn't both find the beer at.
     for _ in before.minute..minute {
@@ -159,7 +165,10 @@ test "the controller agrees with the model" (
     is_there = is_usable and error.abs() <= knobs.band
     expect status.is_waiting == (soak is not none and not is_there)
 
+    same_time = history[(history.find_last_where(past => past.dated != dated) else -1) + 1..]
+    first_at_this_time = same_time.first_where(past => past.is_usable)?.reading else reading
     is_kept_on = is_usable
+      and reading >= first_at_this_time - 10
       and dated >= before.minute
       and tick_after_last(history, past => not past.cooler) is some(started)
       and dated - started.dated < knobs.run_minutes
@@ -180,6 +189,7 @@ test "the controller agrees with the model" (
       dated,
       minute,
       reading: given,
+      is_usable,
       heater,
       cooler,
       is_outside: not is_there,
