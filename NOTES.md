@@ -2,7 +2,7 @@
 
 ## Open questions
 - **Should a relay that's stuck on raise the alarm for no change, once the ticks have stopped asking for it?** The count goes by what each tick asks for. A stuck heater that's still wanted raises it. A stuck cooler isn't asked for again after a missed command, so it doesn't, though every tick then fails with `:may_be_on`.
-- **What about a clock that stands still?** The ticket only lets go at a tick that's dated earlier than a time already given. One that's dated the same is taken as sound, so a clock that sticks during a minimum run keeps the cooler on until it moves again.
+- **Should a fall on a stuck clock count from the highest reading?** The ticket counts it from the first usable one at that time, and so does the code. So after 18.0 and 19.0 at one time, a minimum run still cools at 17.0, which is two degrees below the highest.
 
 ## Rules that must always hold
 1. The heater and the cooler are never on together.
@@ -14,15 +14,17 @@
 7. The steps run in order, each until its own duration has been counted, and I'm told which one is running.
 8. A soak never ends until my beer has been measured at its temperature for all the time that it had left when I started or loaded the profile.
 9. If my beer never gets to a soak's temperature, the alarm is only put off by the travel time. A dead probe's alarm isn't put off at all.
-10. With a sound clock, reaching the setpoint never stops my compressor before its minimum run time is over.
+10. With a sound clock, reaching the setpoint never stops my compressor before its minimum run time is over. A clock isn't sound if it goes back, or stands still while the beer falls by more than a degree.
 11. I'm told when a relay has been on for the set time with no change in the reading.
+12. While the clock stands still, a minimum run never keeps cooling beer that has fallen by more than a degree.
 
 ## Other rules
 - A step includes its first instant and not its last, so a hold or a ramp that takes no time is passed over. A profile that only has those before a soak starts in that soak, and gets no travel time for it.
 - The step before a soak is the one before it in the list, even if it takes no time. So after a hold at 20.0 and one of no duration at 10.0, a soak at 2.0 only stretches the band up to 10.0.
 - A ramp starts from its own first temperature, wherever the step before it ended. Its setpoint is rounded toward that temperature.
 - A time that's earlier than one already given counts as that one, except that the cooler only starts once the tick's own time is past the off-time, and a minimum run doesn't keep it on at such a tick. So after a time that's wrongly far ahead, the profile, a soak's travel time and the alarms' delays stand still until the clock catches up, and a cooler that stops meanwhile stays off.
-- A minimum run counts from the time that its first tick was given, even if that's earlier than one already given. A tick that's dated too early doesn't cancel the run: if the cooler stays on, the rest of it still applies.
+- A minimum run counts from the time that its first tick was given, even if that's earlier than one already given. A tick that's dated too early, or that finds the clock stuck, doesn't cancel the run: if the cooler stays on, the rest of it still applies.
+- Successive ticks have the same time if they were given the same one. A load or a bad reading between them doesn't change which reading was their first.
 - Holds and ramps go by time alone. They don't pause for an alarm, a bad reading or beer that lags behind.
 - A soak counts the whole time between two ticks that find the beer there, however far apart they are, and even if the Rig was switched off between them.
 - Loading the same profile again is a load like any other. A soak doesn't count the time between the ticks on either side of it, and loses any travel time that it had left.

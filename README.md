@@ -54,7 +54,7 @@ Short bursts wear a compressor out, and a noisy probe can cause hundreds in a we
 
 **What cuts it short.** A reading that's missing or outside the sensor's range stops the cooler at once. So does switching a Rig off, or a missed command. The next start gets a whole new minimum run.
 
-**A wrong clock.** The minimum run doesn't keep the cooler on at a tick that's dated earlier than a time already given, to a tick or a load. A clock that stands still isn't noticed, and keeps the cooler on until it moves again.
+**A wrong clock.** The minimum run doesn't keep the cooler on at a tick that's dated earlier than a time already given, to a tick or a load. And when successive ticks have the same time, it doesn't keep the cooler on at one that reads more than 1.0 below the first usable reading among them, since beer can't cool that fast. A repeated time alone doesn't end a run, so a coarse clock will do.
 
 ## Soaks
 Holds and ramps go by the clock. `:soak(temperature, duration, travel_time)` sets the relays as a hold does, but its time only counts while the beer is *there*, which means that the reading is usable and within `band` of that temperature. This cold crash is cold for a full 48 hours, and the beer gets 30 hours to cool:
@@ -221,7 +221,7 @@ The relays:
 - Each comes on when the beer is beyond the hysteresis. Only the off-time delays the cooler, and only a minimum run delays the heater.
 - The heater is only on below the setpoint.
 - The cooler is only on above the setpoint, except within the minimum run time of the tick that started it.
-- The cooler never stops within that time, unless a tick has no usable reading or is dated earlier than a time already given. At such a tick, the minimum run doesn't keep it on.
+- The cooler never stops within that time, unless a tick has no usable reading, is dated earlier than a time already given, or reads more than 1.0 below the first usable reading among successive ticks with its time. At such a tick, the minimum run doesn't keep it on.
 - The cooler never starts within the minimum off-time of a stop or of start-up. A wrong time in some other call can't shorten that. `cooling_wait` is the time that's left.
 
 The profile:
@@ -237,7 +237,7 @@ The alarm:
 - The band is stretched just while the beer is on its way to a soak. If the beer never gets there, the delay starts by the first tick after the travel time. A dead probe's alarm isn't put off at all.
 - Otherwise it's `:no_change` just when every tick for at least `no_change_after` has had the same relay on and the same reading, unless that setting is zero.
 
-**These rules go by the times that you give, and a wrong clock raises no alarm.** If the clock stands still, so do the profile, the alarm's delay, the off-time and a minimum run, which could freeze the beer. One time that's far ahead moves the profile on, and can end a soak. Then, until the clock catches up, the profile and the alarm's delay stand still, and a cooler that stops stays off. So take your times from `Clock.monotonic()`, as a Rig does.
+**These rules go by the times that you give, and a wrong clock raises no alarm.** A clock that stands still holds up the profile, a soak's count and travel time, the delays of all the alarms, and the off-time, so a cooler that stops stays off. It also holds up a minimum run, and the heating that waits for it, until the reading has fallen by more than 1.0. If the probe has frozen too, that never happens. One time that's far ahead moves the profile on, and can end a soak. Then, until the clock catches up, the profile and the alarms' delays stand still, and a cooler that stops stays off. So take your times from `Clock.monotonic()`, as a Rig does.
 
 ### A Rig
 These hold for each call, whatever the probe and the board answer. That the calls add up over a whole run is only tested.
@@ -257,7 +257,7 @@ Nothing in a Controller or a Rig can panic. Your own call can, if it passes a ne
 
 ## What's only tested
 - That the Rig's calls add up over a whole run. It's compared with a bare Controller on generated runs, as the Controller is with a separate model.
-- What the relays really do. The Rig is run against a board that's slow, loses commands, acts on them late and fails to confirm them, and never gets both relays on or restarts the compressor early. On that board, only switching off, a missed command or a bad reading cuts a minimum run short.
+- What the relays really do. The Rig is run against a board that's slow, loses commands, acts on them late and fails to confirm them, and never gets both relays on or restarts the compressor early. On that board, only switching off, a missed command, a bad reading or a fall of over 1.0 in no time cuts a minimum run short.
 - That each call gets 5 seconds, and that a canceled task can still switch off a relay that the Rig switched on, even if the other one hangs.
 - That the program above switches off when its probe or its other relay hangs in the operating system, and that a late write doesn't put both relays on. test/hangs.py uses strace for that, and is skipped without it.
 - That the program above ends with both relays off at each of those keys and signals, and that output that nobody reads doesn't hold it up.

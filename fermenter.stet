@@ -90,6 +90,11 @@ internal data Trip { from: Tenths, since: MonotonicTime, travel_time: Span }
 // The latest ticks that have all had the same relay on, and the same reading.
 internal data Plateau { relay: Relay, temperature: Tenths, since: MonotonicTime }
 
+internal data Reading { time: MonotonicTime, temperature: Tenths }
+
+// Beer can't cool by more than this in no time, so a larger fall shows that the clock has stuck.
+const max_fall_in_no_time = 10
+
 // It's unique because a copy wouldn't know about the stops that the original went on to make.
 pub unique type Controller {
   pub readonly settings: Settings,
@@ -108,6 +113,8 @@ pub unique type Controller {
   // While the beer is on its way to a soak, the alarm's band is stretched to cover this.
   internal readonly trip: Trip? = none,
   internal readonly plateau: Plateau? = none,
+  // The first usable reading among the latest ticks that have all been given the same time.
+  internal readonly first_reading: Reading? = none,
 }
   claim @steps.size > 0 and @target == profile.target_at(@steps, @elapsed)
   claim not (@is_heating and @compressor is :running_since(_))
@@ -135,6 +142,8 @@ pub fn Controller.new(
   claim if succeeds {
     not result.was_there and result.trip is none and result.plateau is none
   }
+
+  claim if succeeds { result.first_reading is none }
 
   check_profile(settings, steps)
   target = profile.target_at(steps, elapsed)
@@ -176,7 +185,7 @@ pub fn Controller.load(edit self, steps: [Step], now: MonotonicTime, elapsed: Sp
 // Runs one tick. `reading` is in tenths of a degree, or none if the probe didn't answer. A time
 // that's earlier than one given before counts as that one, so the profile never runs backward.
 // But the cooler only starts once `now` itself is past the off-time, and its minimum run doesn't
-// keep it on at such a tick.
+// keep it on at such a tick, or once the beer has fallen by more than a degree at the same `now`.
 pub fn Controller.step(edit self, now: MonotonicTime, reading: Int?) -> Status {
   // The heater and the cooler are never on together.
   claim not (result.heater and result.cooler)
@@ -199,11 +208,25 @@ pub fn Controller.step(edit self, now: MonotonicTime, reading: Int?) -> Status {
       :stopped_at(@time)
     }
 
-  // The minimum run applies at a tick with a usable reading, unless the clock has gone back.
+  // The first usable reading is kept for as long as the ticks have the same time.
+  claim @first_reading
+    == if old @first_reading is some(first) and first.time == now {
+      old @first_reading
+    } else if result.temperature is some(temperature) {
+      some(Reading { time: now, temperature })
+    } else {
+      none
+    }
+
+  // The minimum run applies at a tick with a usable reading, unless the clock has gone back, or has
+  // stood still while the beer fell by more than a degree.
   spec is_in_min_run = old @compressor is :running_since(start)
     and now - start < old @settings.min_run_time
     and now >= old @time
-    and result.temperature is not none
+    and result.temperature is some(tenths)
+    and not (old @first_reading is some(first)
+      and first.time == now
+      and first.temperature - tenths > 10)
 
   // The beer is never driven away from the setpoint, except by a minimum run.
   claim if result.heater { reading is some(tenths) and tenths < result.setpoint }
@@ -324,9 +347,11 @@ pub fn Controller.step(edit self, now: MonotonicTime, reading: Int?) -> Status {
     @trip = none
   }
 
+  is_run_due = @compressor.must_keep_running(now, @time, @settings.min_run_time)
+  is_clock_stuck = @watch_clock(now, temperature)
   demand: thermostat.Demand = match temperature {
     none => :idle
-    some(_) if @compressor.must_keep_running(now, @time, @settings.min_run_time) => :cool
+    some(_) if is_run_due and not is_clock_stuck => :cool
     some(tenths) => thermostat.demand(tenths, target.setpoint, @settings.hysteresis, @running())
   }
 
@@ -375,6 +400,17 @@ fn Controller.is_there(self, temperature: Tenths?) -> Bool {
 
 fn Controller.running(self) -> thermostat.Demand {
   if @is_heating { :heat } else if @compressor.is_running() { :cool } else { :idle }
+}
+
+// Returns whether the beer has fallen too far for `now` to be true. A repeated time isn't enough,
+// since a coarse clock gives those too.
+fn Controller.watch_clock(edit self, now: MonotonicTime, temperature: Tenths?) -> Bool {
+  if @first_reading is some(first) and first.time == now {
+    return temperature is some(tenths) and first.temperature - tenths > max_fall_in_no_time
+  }
+
+  @first_reading = temperature.map(tenths => Reading { time: now, temperature: tenths })
+  false
 }
 
 fn Controller.watch_band(edit self, temperature: Tenths?, setpoint: Tenths) -> Alarm? {

@@ -28,7 +28,8 @@ pub fn run(
   // By the times of the two ticks themselves, each start is at least the off-time after each stop.
   claim if succeeds { starts_rested(result, settings.min_off_time) }
 
-  // Only a bad reading or a clock that has gone back stops the cooler within its minimum run.
+  // Only a bad reading, or a clock that has gone back or stuck, stops the cooler within its minimum
+  // run.
   claim if succeeds {
     every stop in 1..result.size {
       every began in 0..stop {
@@ -36,6 +37,7 @@ pub fn run(
           result[stop].given - result[began].given >= settings.min_run_time
             or result[stop].excess is none
             or result[stop].given < result[stop].time
+            or fall_in_no_time(result[..=stop]) > 10
         }
       }
     }
@@ -80,6 +82,12 @@ pub fn run(
 
     invariant outputs.size > 0
       and outputs[outputs.size - 1].cooler == (controller.compressor is :running_since(_))
+    invariant if controller.first_reading is some(first) {
+      first.time == outputs[outputs.size - 1].given and first_reading(outputs) == first.temperature
+    } else {
+      first_reading(outputs) is none
+    }
+
     invariant every at in 0..outputs.size { outputs[at].given <= outputs[at].time }
     invariant every stop in 0..outputs.size {
       if is_stop(outputs, stop) {

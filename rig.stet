@@ -74,7 +74,9 @@ pub fn Rig.new(settings: Settings, steps: [Step], elapsed: Span = 0s) -> Rig fai
     not result.controller.was_there and result.controller.trip is none
   }
 
-  claim if succeeds { result.controller.plateau is none }
+  claim if succeeds {
+    result.controller.plateau is none and result.controller.first_reading is none
+  }
 
   claim if succeeds { result.last_status is none }
 

@@ -9,7 +9,16 @@ const settings = Settings { sensor_min: -550, sensor_max: 1250, min_off_time: 10
 
 type Outcome = prompt | slow | too_slow | lost | unconfirmed | hung
 type Seconds = Int where 0 <= it <= 12
-type Action = cold | right | warm | very_warm | unplugged | switch_off | reload
+
+table Action | usable_reading: Int? {
+  cold       | 100
+  right      | 180
+  warm       | 184
+  very_warm  | 300
+  unplugged  | none
+  switch_off | none
+  reload     | none
+}
 
 // Gives each command the next of its outcomes, and works properly once those have run out. A
 // command that has hung takes effect just before the next prompt one, and its relay fails until
@@ -50,13 +59,9 @@ UnreliableBoard is Relays {
 
 fn act(edit rig: Rig, action: Action) {
   Probe.probe = match action {
-    :cold => :reads(100)
-    :right => :reads(180)
-    :warm => :reads(184)
-    :very_warm => :reads(300)
-    :unplugged => :reads(-1270)
     :switch_off => return rig.switch_off()
     :reload => return rig.load([:hold(180, 1h)])
+    else => :reads(action.usable_reading else -1270)
   }
 
   status = rig.tick()
@@ -101,7 +106,7 @@ test "no fault of the board gets both relays on, or restarts the compressor earl
   }
 }
 
-test "only switching off, a missed command or a bad reading cuts a run short, and none drags on" (
+test "only switching off or a fault cuts a run short, and none drags on" (
   actions: List<(Seconds, Action)>,
   outcomes: List<Outcome>,
 ) {
@@ -113,17 +118,22 @@ test "only switching off, a missed command or a bad reading cuts a run short, an
 
   // The time of the tick that started the cooler, if nothing has told it to stop since.
   var started: MonotonicTime? = Clock.monotonic()
+  var readings: List<(MonotonicTime, Int)> = [(Clock.monotonic(), 184)]
 
   with Relays = (UnreliableBoard { outcomes }) {
     for (seconds, action) in actions {
       _ = tasks.sleep(seconds * 1s)
       now = Clock.monotonic()
+      if action.usable_reading is some(tenths) { readings.push((now, tenths)) }
       act(edit rig, action) catch _ {
         started = none
         continue
       }
 
-      is_due = started is some(start) and now - start < 20s
+      // Ticks that are no seconds apart look like a clock that has stuck.
+      at_once = readings.filter(reading => reading.0 == now)
+      has_fallen = at_once is [(_, first), .., (_, latest)] and first - latest > 10
+      is_due = started is some(start) and now - start < 20s and not has_fallen
       match action {
         :cold | :right => expect Probe.cooler == is_due
         :warm | :very_warm => if started is not none { expect Probe.cooler }

@@ -137,6 +137,24 @@ test "a minimum run lets go of beer that falls by more than a degree while the c
   expect tick(edit controller, 6m, 169) == :heating
 }
 
+test "the fall counts from the first usable reading at that time, even across a load" {
+  var controller =
+    Controller.new(Settings { ..settings, min_off_time: 0s }, [:hold(180, 96h)], at(0s))
+  expect tick(edit controller, 5m, each(none, 1251)) == :idle
+  expect tick(edit controller, 5m, 184) == :cooling
+  expect tick(edit controller, 5m, 190) == :cooling
+  controller.load([:hold(180, 1h)], at(5m))
+  expect tick(edit controller, 5m, 174) == :cooling
+  expect tick(edit controller, 5m, 173) == :heating
+}
+
+test "beer that falls while the clock is stuck is still cooled to the setpoint, and the run goes on" {
+  var controller = cooling_since(5m)
+  expect tick(edit controller, 6m, 250) == :cooling
+  expect tick(edit controller, 6m, 181) == :cooling
+  expect tick(edit controller, 7m, 180) == :cooling
+}
+
 test "a clock that's only coarse doesn't end a minimum run" {
   var controller = cooling_since(5m)
   for (time, reading) in [(5m, 180), (6m, 172), (6m, 165), (7m, 160)] {
