@@ -1,4 +1,5 @@
 import fermenter { Probe, Relay, RelayFault, Relays, Rig, Settings }
+import sim
 import tasks
 
 with fermenter
@@ -84,6 +85,29 @@ test "a board that resets, and then fails its next command, gives the compressor
   expect not rig.tick().cooler and not Relays.cooler
   wait(1s)
   expect rig.tick().cooler
+}
+
+test "a reset that switches a rested cooler on restarts the off-time" {
+  sim.set_max_delay(0ms)
+  Probe.probe = :reads(180)
+  var rig = Rig.new(Settings { ..settings, min_off_time: 5m, min_run_time: 3m }, [:hold(180, 96h)])
+  expect not rig.tick().cooler
+  wait(60m)
+  Relays.cooler = true
+  Relays.set.answer_next(:failed)
+  if each("at a tick", "while switching off") == "at a tick" {
+    Relays.heater = true
+    expect rig.tick() fails :both_off
+  } else {
+    expect rig.switch_off() fails :may_be_on
+  }
+
+  expect not Relays.heater and not Relays.cooler
+  Probe.probe = :reads(184)
+  wait(10s)
+  expect rig.tick().cooling_wait == 4m + 50s and not Relays.cooler
+  wait(4m + 50s)
+  expect rig.tick().cooler and Relays.cooler
 }
 
 test "a fault's message says whether a relay may still be on" {
