@@ -298,19 +298,26 @@ spec fn plateau_after_commands(before: Plateau?) -> Plateau? {
 }
 
 // Whether a call that took the compressor's record from `was` to `now` kept it true to the commands
-// that it sent. The off-time is only as good as that record.
+// that it sent. The off-time is only as good as that record. A board that misses a command may have
+// reset, and so started or stopped the cooler.
 spec fn tracks_cooler(was: Compressor, now: Compressor) -> Bool {
   match now {
     // No stop goes unrecorded.
     :running_since(_) => Relays.set(:cooler, false) never called
       and (was is :running_since(_) or Relays.set(:cooler, true) returned :done)
+      and not has_missed_a_command()
     :stopping => Relays.set(:cooler, false) never returned :done
-    // A stop is timed after the board has confirmed it, and after any command to start.
+    // A stop is timed after the board has confirmed it, and after any command to start or that was
+    // missed.
     :stopped_at(stop) => (now == was or confirmed_stop_before(stop))
-      and after Relays.set(relay, is_on) returned _ {
-        if relay is :cooler and is_on { confirmed_stop_before(stop) }
+      and after Relays.set(relay, is_on) returned answer {
+        if (relay is :cooler and is_on) or answer is not :done { confirmed_stop_before(stop) }
       }
   }
+}
+
+spec fn has_missed_a_command() -> Bool {
+  any Relays.set returned answer { answer is not :done }
 }
 
 // Whether the board confirmed that the cooler was off, and the clock read `time` after that.

@@ -146,6 +146,55 @@ test "only switching off or a fault cuts a run short, and none drags on" (
   }
 }
 
+data Reset { heater: Bool, cooler: Bool }
+
+// Resets before a command whenever the next of its `resets` says so, and then fails that command.
+// `off_since` is when it confirmed the cooler's latest stop, unless it has reset since.
+type ResettingBoard { resets: List<Reset?>, off_since: MonotonicTime? }
+
+ResettingBoard is Relays {
+  fn set(edit self, relay: Relay, is_on: Bool) -> Relays.set {
+    if @resets.pop() is some(some(reset)) {
+      Probe.heater = reset.heater
+      Probe.cooler = reset.cooler
+      @off_since = none
+      return :failed
+    }
+
+    now = Clock.monotonic()
+    if relay is :cooler and is_on {
+      expect @off_since is some(since) and now - since >= 10s
+    } else if relay is :cooler and (Probe.cooler or @off_since is none) {
+      @off_since = now
+    }
+
+    Relays.set(relay, is_on)
+  }
+}
+
+test "whenever the board resets, the cooler waits until it's been confirmed off for the off-time" (
+  actions: List<(Seconds, Action)>,
+  resets: List<Reset?>,
+) {
+  var rig = Rig.new(settings, [:hold(180, 1h)])
+  off_since = Clock.monotonic()
+  act(edit rig, :right)
+  _ = tasks.sleep(10s)
+
+  with Relays = (ResettingBoard { resets, off_since }) {
+    for (seconds, action) in actions {
+      _ = tasks.sleep(seconds * 1s)
+      act(edit rig, action) catch _ {}
+    }
+  }
+
+  // Once the board works again, so does the rig.
+  act(edit rig, :warm)
+  _ = tasks.sleep(10s)
+  act(edit rig, :warm)
+  expect Relays.cooler
+}
+
 test "beer that a stuck heater overheats raises the alarm, and the profile can still be followed" {
   Probe.temperature = 170
   var rig = Rig.new(settings, [:hold(180, 2h), :hold(180, 96h)])
