@@ -17,6 +17,7 @@
 10. With a sound clock, reaching the setpoint never stops my compressor before its minimum run time is over. A clock isn't sound if it goes back, or stands still while the beer falls by more than a degree.
 11. I'm told when a relay has been on for the set time with no change in the reading.
 12. While the clock stands still, a minimum run never keeps cooling beer that has fallen by more than a degree.
+13. After a missed command, my compressor doesn't start until it has been confirmed off for the whole off-time.
 
 ## Other rules
 - A step includes its first instant and not its last, so a hold or a ramp that takes no time is passed over. A profile that only has those before a soak starts in that soak, and gets no travel time for it.
@@ -35,7 +36,7 @@
 - A Rig sends both relays their state at every tick, even if nothing has changed.
 - Switching a Rig off, or a missed command, doesn't pause the profile or the delay of the band's alarm. Heating and cooling then only start again beyond the hysteresis.
 - `switch_off` begins with the relay that was last switched on, so that the other can't hold it up. If neither has been, it begins with the heater.
-- If the board misses a command at a tick that would have started the cooler, the off-time starts again.
+- If `switch_off` has the cooler confirmed off and then misses the heater's command, the off-time only starts at the next tick or `switch_off`.
 - The README's program writes a relay's file in place, under a lock. Another program that holds that lock makes the command time out.
 - The README's program exits with 0 after any signal that it catches, unless it couldn't switch off. It doesn't count the lines that it drops.
 - A refusal names the first step at fault, and its temperature before its duration.

@@ -96,6 +96,8 @@ test "a brewer moves on from a soak that the beer can't reach" {
 ## Driving hardware
 A `Rig` also does the reading and switching, through the ports `Probe` and `Relays`. It switches one relay off before the other goes on, and counts the off-time from when the board confirms the stop. A minimum run counts from the tick, so it includes the time that the board takes to start the cooler. If the board misses a command, `tick` tries to switch both relays off, and then fails. Each reading and each command gets 5 seconds, as [below](#what-the-5-seconds-cover).
 
+Every missed command, at a tick or while switching off, restarts the off-time, since the board may have reset with the cooler on. It counts from when the board next confirms that the cooler is off. **So a board that often misses commands can hold cooling up,** and for good if it misses one in every off-time.
+
 A stuck relay fails every tick, just when the beer is most at risk. So take the alarm, and the `elapsed` that you save, from `rig.last_status`, which every tick sets. After a failure, its `heater` and `cooler` are only what was asked for.
 
 `switch_off` also works in a task that has been canceled, but both commands then have to be done within 5 seconds of the cancel, or it fails with `:may_be_on`. They're sent one after the other, so a relay that hangs can use up the time for both. To give each its full time, write `tasks.uncanceled(15s, () => rig.switch_off())`, or call it outside that task, as below.
@@ -245,12 +247,12 @@ These hold for each call, whatever the probe and the board answer. That the call
 - `tick` gives its Controller the probe's answer and the time just after it. It only returns that status once the board has confirmed both relays' states. `last_status` has it even if the tick fails.
 - `tick` fails just when the board misses a command. It then tries to switch both relays off, and only reports `:both_off` if the board confirmed that.
 - A relay is only switched on if the Controller asked for it, after a usable reading, and right after the board has confirmed that the other is off.
-- The off-time counts from after the board has confirmed the stop, and the cooler isn't switched on until it's over. It isn't restarted before the Controller has asked for the cooler again.
+- The off-time counts from after the board has confirmed the stop, and the cooler isn't switched on until it's over. Every missed command restarts it, from the next stop that the board confirms. Nothing else does, until the Controller has asked for the cooler again.
 - A minimum run counts from the tick that started it, and carries on through a `load`. `switch_off` or a tick that fails ends it.
 - `switch_off` and a failing board don't affect the profile, a soak's count or travel time, or the delay of `alarm_after`. They restart the count toward `:no_change` just when the board confirms that its relay is off. `load` restarts neither.
 - After `switch_off`, heating only starts again beyond the hysteresis.
 
-**These rules are about the commands that a Rig sends, and not what the relays do or how long they take.** They rely on a board that confirms truthfully, confirms nothing for a relay while an earlier command could still switch it, and isn't switched by anything else, such as a reset or your own code.
+**These rules are about the commands that a Rig sends, and not what the relays do or how long they take.** They rely on a board that confirms truthfully, confirms nothing for a relay while an earlier command could still switch it, fails its next command after a reset, and isn't switched by anything else, such as your own code.
 
 ### Panics
 Nothing in a Controller or a Rig can panic. Your own call can, if it passes a negative duration or a number outside its type, so check outside input with `Span.of`, `Tenths.of` and `Margin.of`. That's the only thing that's checked at run time.
@@ -258,6 +260,7 @@ Nothing in a Controller or a Rig can panic. Your own call can, if it passes a ne
 ## What's only tested
 - That the Rig's calls add up over a whole run. It's compared with a bare Controller on generated runs, as the Controller is with a separate model.
 - What the relays really do. The Rig is run against a board that's slow, loses commands, acts on them late and fails to confirm them, and never gets both relays on or restarts the compressor early. On that board, only switching off, a missed command, a bad reading or a fall of over 1.0 in no time cuts a minimum run short.
+- That the compressor gets its off-time on a board that resets before any command, with its relays in any state.
 - That each call gets 5 seconds, and that a canceled task can still switch off a relay that the Rig switched on, even if the other one hangs.
 - That the program above switches off when its probe or its other relay hangs in the operating system, and that a late write doesn't put both relays on. test/hangs.py uses strace for that, and is skipped without it.
 - That the program above ends with both relays off at each of those keys and signals, and that output that nobody reads doesn't hold it up.

@@ -165,12 +165,12 @@ pub fn Rig.tick(edit self) -> Status fails RelayFault uses Probe, Relays, Clock 
   }
 
   // The rig doesn't hold cooling up. A cooler that's on is still running at the next tick, and one
-  // that's left off keeps the time of its stop.
+  // that's left off keeps the time of its stop, unless the board misses a command.
   claim if succeeds {
     result.cooler == (@controller.compressor is :running_since(_))
   }
 
-  claim if old @controller.compressor is :stopped_at(_) {
+  claim if succeeds and old @controller.compressor is :stopped_at(_) {
     last Controller.step returned status
       and (status.cooler or @controller.compressor == old @controller.compressor)
   }
@@ -208,9 +208,9 @@ pub fn Rig.tick(edit self) -> Status fails RelayFault uses Probe, Relays, Clock 
   is_confirmed = if status.heater {
     @stop_cooler() and @switch_on(:heater)
   } else if status.cooler {
-    set_relay(:heater, false) and @switch_on(:cooler)
+    @send(:heater, false) and @switch_on(:cooler)
   } else {
-    set_relay(:heater, false) and @stop_cooler()
+    @send(:heater, false) and @stop_cooler()
   }
 
   if is_confirmed { return status }
@@ -236,9 +236,9 @@ pub fn Rig.switch_off(edit self) fails RelayFault uses Relays, Clock {
     plateau: plateau_after_commands(old @controller.plateau),
   })
 
-  // A minimum run is over, and an off-time that's under way isn't started again.
+  // A minimum run is over, and only a missed command restarts an off-time that's under way.
   claim @controller.compressor is not :running_since(_)
-  claim if old @controller.compressor is :stopped_at(_) {
+  claim if succeeds and old @controller.compressor is :stopped_at(_) {
     @controller.compressor == old @controller.compressor
   }
 
@@ -256,12 +256,12 @@ pub fn Rig.switch_off(edit self) fails RelayFault uses Relays, Clock {
 
 fn Rig.switch_on(edit self, relay: Relay) -> Bool {
   @last_on = relay
-  set_relay(relay, true)
+  @send(relay, true)
 }
 
 // A relay that doesn't confirm may be stuck on, so its count toward `:no_change` carries on.
 fn Rig.stop(edit self, relay: Relay) -> Bool {
-  is_off = if relay is :cooler { @stop_cooler() } else { set_relay(:heater, false) }
+  is_off = if relay is :cooler { @stop_cooler() } else { @send(:heater, false) }
   if is_off and @controller.plateau?.relay == relay { @controller.plateau = none }
   is_off
 }
@@ -269,21 +269,28 @@ fn Rig.stop(edit self, relay: Relay) -> Bool {
 // The compressor may run until the board answers, so its off-time is counted from then.
 fn Rig.stop_cooler(edit self) -> Bool {
   claim before Clock.monotonic { Relays.set(:cooler, false) returned :done }
-  claim if old @controller.compressor is :stopped_at(_) {
-    @controller.compressor == old @controller.compressor
-  } else if result {
-    last Clock.monotonic returned now and @controller.compressor == :stopped_at(now)
-  } else {
+  claim if not result {
     @controller.compressor is :stopping
+  } else if old @controller.compressor is :stopped_at(_) {
+    @controller.compressor == old @controller.compressor
+  } else {
+    last Clock.monotonic returned now and @controller.compressor == :stopped_at(now)
   }
 
-  if @controller.compressor.is_running() { @controller.compressor = :stopping }
-  if not set_relay(:cooler, false) { return false }
-  if @controller.compressor is :stopping { @controller.compressor = :stopped_at(Clock.monotonic()) }
+  if not @send(:cooler, false) { return false }
+  if @controller.compressor is not :stopped_at(_) {
+    @controller.compressor = :stopped_at(Clock.monotonic())
+  }
+
   true
 }
 
-fn set_relay(relay: Relay, is_on: Bool) -> Bool { Relays.set(relay, is_on) is :done }
+// A board that misses a command may have reset with the cooler on, however long it had been off.
+fn Rig.send(edit self, relay: Relay, is_on: Bool) -> Bool {
+  if Relays.set(relay, is_on) is :done { return true }
+  @controller.compressor = :stopping
+  false
+}
 
 spec fn Status.is_on(self, relay: Relay) -> Bool {
   if relay is :heater { @heater } else { @cooler }
@@ -306,7 +313,10 @@ spec fn tracks_cooler(was: Compressor, now: Compressor) -> Bool {
     :running_since(_) => Relays.set(:cooler, false) never called
       and (was is :running_since(_) or Relays.set(:cooler, true) returned :done)
       and not has_missed_a_command()
-    :stopping => Relays.set(:cooler, false) never returned :done
+    // Only a later missed command undoes a stop that the board has confirmed.
+    :stopping => after Relays.set(relay, is_on) returned :done {
+      if relay is :cooler and not is_on { has_missed_a_command() }
+    }
     // A stop is timed after the board has confirmed it, and after any command to start or that was
     // missed.
     :stopped_at(stop) => (now == was or confirmed_stop_before(stop))

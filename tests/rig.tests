@@ -110,6 +110,18 @@ test "a reset that switches a rested cooler on restarts the off-time" {
   expect rig.tick().cooler and Relays.cooler
 }
 
+test "a command that's missed after the cooler's restarts the off-time from the next confirmation" {
+  sim.set_max_delay(0ms)
+  var rig = cooling_rig()
+  Relays.stuck = :heater
+  expect rig.switch_off() fails :may_be_on
+  Relays.stuck = none
+  wait(1h)
+  expect rig.tick().cooling_wait == 3m
+  wait(3m)
+  expect rig.tick().cooler
+}
+
 test "a fault's message says whether a relay may still be on" {
   expect "{RelayFault.both_off}" == "the relay board missed a command, and both relays are now off"
   expect "{RelayFault.may_be_on}" == "the relay board isn't answering, and a relay may still be on"
