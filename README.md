@@ -45,7 +45,7 @@ test "warm beer is cooled once the compressor has rested" {
 ## A frozen probe
 A probe that sticks just off the setpoint keeps a relay on for good, while the beer seems to be inside its band. So the alarm is `:no_change` once every tick for `no_change_after` has had the same relay on and exactly the same reading. Another reading, or that relay going off, restarts the count, even if a Rig only switched it off for a missed command. A new step or profile doesn't. The other alarms outrank it, and **it switches nothing,** so someone has to act on it.
 
-**A probe that jitters isn't noticed,** even if that's only by a tenth. **A weak heater or cooler can raise it too,** with a sound probe, if it can't move the beer by a tenth in that time. So can one that just keeps pace with the room or the yeast.
+**A probe that jitters isn't noticed,** even if that's only by a tenth. **A weak heater or cooler can raise it too,** with a sound probe, if it can't move the beer by a tenth in that time. So can one that just keeps pace with the room or the yeast. The count goes by the relay that each tick asks for, so one that's stuck on and no longer asked for is only reported by the Rig's failures.
 
 ## A minimum run time
 Short bursts wear a compressor out, and a noisy probe can cause hundreds in a week. With `min_run_time: 3m`, the cooler stays on for 3 minutes from the tick that started it, even if the beer reaches the setpoint or goes below it. Once that time is up, it stops at or below the setpoint as usual, and the off-time counts from that stop. A new step or a new profile neither ends the run nor restarts it.
@@ -182,14 +182,14 @@ For real devices, put their own paths under /sys in the code and in the limits. 
 
 Ctrl-C, Ctrl-\\, Ctrl-Z, SIGTERM and SIGHUP each end this program with both relays off. While nobody is reading its log, as after Ctrl-S, lines are dropped or cut short, and it goes on ticking. An alarm that's still on is logged again at the next tick. Only print with `Log.line`, since other ways still wait for their reader. So does a log that goes to a file, if its disk hangs.
 
-A Rig never reads the relays back, so it only knows what your provider answers. One whose board has reset must fail its next command, so that the compressor gets its off-time.
+A Rig never reads the relays back, so it only knows what your provider answers. A provider whose board has reset must fail its next command, so that the compressor gets its off-time.
 
 Nothing makes a program call `switch_off`. The relays stay as they are between ticks, and if the program ends without it, is killed, as by a second Ctrl-C, or is stopped by a signal that it can't catch, such as SIGSTOP. Only a cutout in the hardware can cover that.
 
 ### What the 5 seconds cover
 They cover the Rig's wait for one answer from a provider. After that, a reading counts as missing and both relays are told to go off, and a command counts as missed. They're for each call and not the whole tick, which makes up to five.
 
-- **They only interrupt a provider that's waiting,** as in a sleep or on a socket. A plain call on a file that hangs in the operating system stops the whole program, with the relays as they are, and signals go unanswered. So make such calls inside `cores.without_blocking`, in the provider itself, as above. Write a relay's file in place, since the rename in `io.save` can block even there. Each call that hangs keeps a thread until it ends.
+- **They only interrupt a provider that's waiting,** as in a sleep or on a socket. A plain call on a file that hangs in the operating system stops the whole program, with the relays as they are, and signals go unanswered. So make such calls inside `cores.without_blocking`, in the provider itself, as above. Write a relay's file in place, since the rename in `io.save` can block even there. Each call that hangs keeps a thread until it ends, so the process may linger after it has switched off.
 - **They don't call a write back.** One that has timed out may still switch its relay, at any time. Until it's over, a provider must not confirm any other command for that relay, or both relays could end up on. The lock above sees to that.
 - **They can't switch off a relay whose own write hangs.** The other one is switched off and stays off, and every tick fails with `:may_be_on`. Once the write ends, the next command puts the relay right. If the program has ended by then, nothing does.
 
@@ -249,7 +249,8 @@ These hold for each call, whatever the probe and the board answer. That the call
 - A relay is only switched on if the Controller asked for it, after a usable reading, and right after the board has confirmed that the other is off.
 - The off-time counts from after the board has confirmed the stop, and the cooler isn't switched on until it's over. Every missed command restarts it, from the next stop that the board confirms. Nothing else does, until the Controller has asked for the cooler again.
 - A minimum run counts from the tick that started it, and carries on through a `load`. `switch_off` or a tick that fails ends it.
-- `switch_off` and a failing board don't affect the profile, a soak's count or travel time, or the delay of `alarm_after`. They restart the count toward `:no_change` just when the board confirms that its relay is off. `load` restarts neither.
+- `switch_off` and a failing board don't affect the profile, a soak's count or travel time, or the delay of `alarm_after`. `load` doesn't restart that delay either.
+- The count toward `:no_change` restarts when the board confirms that its relay is off. Nothing else in a call does that, apart from the Controller's own step.
 - After `switch_off`, heating only starts again beyond the hysteresis.
 
 **These rules are about the commands that a Rig sends, and not what the relays do or how long they take.** They rely on a board that confirms truthfully, confirms nothing for a relay while an earlier command could still switch it, fails its next command after a reset, and isn't switched by anything else, such as your own code.
