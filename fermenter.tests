@@ -1,7 +1,6 @@
-const settings = Settings { sensor_min: -550, sensor_max: 1250, min_off_time: 3m }
+import ./tests/helpers { at }
 
-// The time this long after the controllers in these tests start.
-fn at(offset: Duration) -> MonotonicTime { MonotonicTime.distant_past() + 24h + offset }
+const settings = Settings { sensor_min: -550, sensor_max: 1250, min_off_time: 3m }
 
 fn holding_at_180() -> Controller { Controller.new(settings, [:hold(180, 100h)], at(0s)) }
 

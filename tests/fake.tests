@@ -1,10 +1,8 @@
 // Tests the fake that the package ships. Its users' tests rely on it, as the rig's do.
 import fermenter { Probe, Relay, Relays }
-import tasks
+import ./helpers { wait }
 
 with fermenter
-
-fn wait(time: Duration) { expect tasks.sleep(time) is :woke }
 
 test "the fake's beer warms and cools at its rates, however often it's read" {
   Probe.drift_rate = 2

@@ -2,7 +2,7 @@
 import fermenter { Controller, Probe, Relays, Rig, Settings, Span, Status, Step }
 import random
 import sim
-import tasks
+import ./helpers { at, wait }
 
 const settings = Settings { sensor_min: -550, sensor_max: 1250, min_off_time: 5m, min_run_time: 3m }
 
@@ -17,9 +17,6 @@ fn doing(status: Status) -> Doing {
     else => panic("the status does two things at once")
   }
 }
-
-// The time this long after the controllers in these tests start.
-fn at(offset: Duration) -> MonotonicTime { MonotonicTime.distant_past() + 24h + offset }
 
 fn tick(edit controller: Controller, time: Duration, reading: Int?) -> Doing {
   doing(controller.step(at(time), reading))
@@ -172,8 +169,6 @@ test "beer that a minimum run overcools still raises the alarm" {
   status = controller.step(at(40m), 160)
   expect status.alarm == :too_cold and status.cooler
 }
-
-fn wait(time: Duration) { expect tasks.sleep(time) is :woke }
 
 test "switching off or a missed command ends a minimum run, and the next is whole" with fermenter {
   sim.set_max_delay(0ms)

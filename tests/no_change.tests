@@ -1,15 +1,10 @@
 // Runs a controller and a rig whose probe keeps giving the same reading.
 import fermenter { Controller, Probe, Relays, Rig, Settings, Step }
 import sim
-import tasks
+import ./helpers { at, wait }
 
 const settings = Settings { sensor_min: -550, sensor_max: 1250, min_off_time: 5m, min_run_time: 3m }
 const hold: List<Step> = [:hold(180, 96h)]
-
-// The time this long after the controllers in these tests start.
-fn at(offset: Duration) -> MonotonicTime { MonotonicTime.distant_past() + 24h + offset }
-
-fn wait(time: Duration) { expect tasks.sleep(time) is :woke }
 
 test "a frozen probe raises an alarm before the beer is 5 degrees out" with fermenter {
   sim.set_max_delay(0ms)

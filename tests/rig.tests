@@ -1,6 +1,7 @@
 import fermenter { Probe, Relay, RelayFault, Relays, Rig, Settings }
 import sim
 import tasks
+import ./helpers { rig_running, wait }
 
 with fermenter
 
@@ -8,19 +9,8 @@ const settings = Settings { sensor_min: -550, sensor_max: 1250, min_off_time: 3m
 
 fn holding_at_180() -> Rig { Rig.new(settings, [:hold(180, 100h)]) }
 
-fn wait(time: Duration) { expect tasks.sleep(time) is :woke }
-
-// The fake's beer starts at 200, so this rig is cooling it.
-fn cooling_rig() -> Rig {
-  var rig = holding_at_180()
-  expect not rig.tick().cooler
-  wait(3m)
-  expect rig.tick().cooler and Relays.cooler
-  rig
-}
-
 test "the cooler goes off before the heater goes on" {
-  var rig = cooling_rig()
+  var rig = rig_running(:cooler, settings)
   Probe.temperature = 100
   expect rig.tick().heater
   expect Relays.switches.map(switch => (switch.relay, switch.is_on))
@@ -28,7 +18,7 @@ test "the cooler goes off before the heater goes on" {
 }
 
 test "a probe that's silent, late or out of range switches the cooler off" {
-  var rig = cooling_rig()
+  var rig = rig_running(:cooler, settings)
   Probe.read.answer_next(
     each(:failed, :timed_out, :malformed, :cut_short(:tenths(200)), :tenths(-1270))
   )
@@ -43,7 +33,7 @@ test "a cooler that an earlier program left on is stopped, and then rested" {
 }
 
 test "a stuck cooler keeps the heater off, and its off-time counts from when it's freed" {
-  var rig = cooling_rig()
+  var rig = rig_running(:cooler, settings)
   Relays.stuck = :cooler
   Probe.temperature = 100
   expect rig.tick() fails :may_be_on
@@ -60,14 +50,14 @@ test "a stuck cooler keeps the heater off, and its off-time counts from when it'
 }
 
 test "a stuck heater doesn't keep the cooler from being switched off" {
-  var rig = cooling_rig()
+  var rig = rig_running(:cooler, settings)
   Relays.stuck = :heater
   expect rig.tick() fails :may_be_on
   expect not Relays.cooler
 }
 
 test "one missed command switches both relays off, and the rig carries on" {
-  var rig = cooling_rig()
+  var rig = rig_running(:cooler, settings)
   Relays.set.answer_next(each(:failed, :timed_out))
   expect rig.tick() fails :both_off
   expect not Relays.cooler and not rig.tick().cooler
@@ -76,7 +66,7 @@ test "one missed command switches both relays off, and the rig carries on" {
 }
 
 test "a board that resets, and then fails its next command, gives the compressor its off-time" {
-  var rig = cooling_rig()
+  var rig = rig_running(:cooler, settings)
   wait(10m)
   Relays.cooler = false
   Relays.set.answer_next(:failed)
@@ -112,7 +102,7 @@ test "a reset that switches a rested cooler on restarts the off-time" {
 
 test "a command that's missed after the cooler's restarts the off-time from the next confirmation" {
   sim.set_max_delay(0ms)
-  var rig = cooling_rig()
+  var rig = rig_running(:cooler, settings)
   Relays.stuck = :heater
   expect rig.switch_off() fails :may_be_on
   Relays.stuck = none
@@ -128,7 +118,7 @@ test "a fault's message says whether a relay may still be on" {
 }
 
 test "switching off and loading a profile don't skip the off-time" {
-  var rig = cooling_rig()
+  var rig = rig_running(:cooler, settings)
   rig.switch_off()
   expect not Relays.cooler
   rig.load([:hold(20, 2h)], elapsed: 1h)
@@ -137,7 +127,7 @@ test "switching off and loading a profile don't skip the off-time" {
 }
 
 test "a canceled task can still switch off" {
-  var rig = cooling_rig()
+  var rig = rig_running(:cooler, settings)
   _ = tasks.race(
     () => {
       expect tasks.sleep(1h) is :canceled
@@ -157,7 +147,7 @@ test "a rig takes up its profile where a power cut left it" {
 }
 
 test "a rig's new profile starts when it's loaded, and not at the last tick" {
-  var rig = cooling_rig()
+  var rig = rig_running(:cooler, settings)
   wait(5h)
   rig.load([:hold(150, 2h), :hold(20, 1h)])
   wait(1h)
@@ -168,7 +158,7 @@ test "a rig's new profile starts when it's loaded, and not at the last tick" {
 test "a rig refuses a bad profile, and goes on with its old one" {
   expect Rig.new(settings, []) fails :no_steps
   Probe.probe = :reads(200)
-  var rig = cooling_rig()
+  var rig = rig_running(:cooler, settings)
   wait(1h)
   expect rig.load([:hold(9999, 1h)]) fails :outside_sensor_range(0)
   status = rig.tick()
@@ -176,7 +166,7 @@ test "a rig refuses a bad profile, and goes on with its old one" {
 }
 
 test "the profile goes on while a rig is switched off" {
-  var rig = cooling_rig()
+  var rig = rig_running(:cooler, settings)
   rig.switch_off()
   wait(1h)
   expect rig.tick().elapsed / 1m == 63

@@ -1,11 +1,9 @@
 // Takes a controller through profiles that have soaks.
 import fermenter { BadProfile, Controller, Settings, Status, Step }
+import ./helpers { at }
 
 const settings = Settings { sensor_min: -550, sensor_max: 1250, min_off_time: 5m }
 const crash: List<Step> = [:hold(200, 1h), :soak(20, 4h, 10h), :ramp(20, 60, 4h)]
-
-// The time this long after the controllers in these tests start.
-fn at(offset: Duration) -> MonotonicTime { MonotonicTime.distant_past() + 24h + offset }
 
 // The step, the setpoint, the elapsed time, the time left and whether the profile is waiting.
 fn place(status: Status) -> (Int?, Int, Duration, Duration?, Bool) {

@@ -2,6 +2,7 @@
 import fermenter { Probe, Relay, Relays, Rig, Settings }
 import sim
 import tasks
+import ./helpers { rig_running }
 
 with fermenter
 
@@ -26,20 +27,10 @@ SlowBoard is Relays {
   }
 }
 
-fn rig_running(relay: Relay) -> Rig {
-  Probe.temperature = if relay is :heater { 100 } else { 300 }
-  var rig = Rig.new(settings, [:hold(180, 100h)])
-  _ = rig.tick()
-  _ = tasks.sleep(3m)
-  _ = rig.tick()
-  expect Relays.heater == (relay is :heater) and Relays.cooler == (relay is :cooler)
-  rig
-}
-
 test "a relay that hangs doesn't keep a canceled task from switching the other off" {
   (running, hung) = each((Relay.cooler, Relay.heater), (Relay.heater, Relay.cooler))
   is_ticking = each(false, true)
-  var rig = rig_running(running)
+  var rig = rig_running(running, settings)
   with Relays = (SlowBoard { relay: hung, delay: 1h }) {
     _ = tasks.race(
       () => {
@@ -75,7 +66,7 @@ test "a canceled task that can't reach a relay left on by an earlier program say
 }
 
 test "long after a cancel, switching off needs time of its own, and says so if it has none" {
-  var rig = rig_running(:cooler)
+  var rig = rig_running(:cooler, settings)
   _ = tasks.race(
     () => {
       expect tasks.sleep(1h) is :canceled
@@ -91,7 +82,7 @@ test "long after a cancel, switching off needs time of its own, and says so if i
 
 test "the probe gets 5 seconds to answer" {
   sim.set_max_delay(0ms)
-  var rig = rig_running(:cooler)
+  var rig = rig_running(:cooler, settings)
   with Probe = (SlowProbe { delay: 4999ms }) { expect rig.tick().cooler }
   with Probe = (SlowProbe { delay: 5001ms }) { expect rig.tick().temperature is none }
   expect not Relays.cooler
@@ -100,7 +91,7 @@ test "the probe gets 5 seconds to answer" {
 test "the board gets 5 seconds to answer" {
   sim.set_max_delay(0ms)
   relay = each(Relay.all)
-  var rig = rig_running(:cooler)
+  var rig = rig_running(:cooler, settings)
   with Relays = (SlowBoard { relay, delay: 4999ms }) { expect rig.tick().cooler }
   with Relays = (SlowBoard { relay, delay: 5001ms }) { expect rig.tick() fails :may_be_on }
 }
