@@ -98,3 +98,45 @@ test "a heater that's stuck on doesn't restart the count" with fermenter {
 
   expect rig.last_status?.alarm == :no_change
 }
+
+test "the count runs within a minimum run, from the latest change in the reading" {
+  var controller = Controller.new(Settings { ..settings, no_change_after: 2m }, hold, at(0s))
+  for (time, reading, cooler, is_due) in [
+    (5m, 184, true, false),
+    (5m + 30s, 180, true, false),
+    (7m + 29s, 180, true, false),
+    (7m + 30s, 180, true, true),
+    (8m, 180, false, false),
+  ] {
+    status = controller.step(at(time), reading)
+    expect not status.heater and status.cooler == cooler
+    expect status.alarm == if is_due { :no_change } else { none }
+  }
+}
+
+test "one missing reading restarts the count" {
+  var controller = Controller.new(settings, hold, at(0s))
+  expect controller.step(at(0s), 175).heater
+  expect not controller.step(at(119m), none).heater
+  expect controller.step(at(120m), 175).heater
+  expect controller.step(at(239m + 59s), 175).alarm is none
+  expect controller.step(at(240m), 175).alarm == :no_change
+}
+
+// The count goes by the relay that each tick asks for. After a missed command, no tick asks for the
+// cooler until the board has confirmed that it's off.
+test "a cooler that's stuck on fails every tick, and raises no alarm" with fermenter {
+  sim.set_max_delay(0ms)
+  Probe.probe = :reads(185)
+  var rig = Rig.new(settings, hold)
+  expect not rig.tick().cooler
+  wait(5m)
+  expect rig.tick().cooler
+  Relays.stuck = :cooler
+  for gap in [5m, 120m, 120m] {
+    wait(gap)
+    expect rig.tick() fails :may_be_on
+    expect Relays.cooler and not Relays.heater
+    expect rig.last_status is some(status) and status.alarm is none
+  }
+}
