@@ -224,9 +224,9 @@ fn runs_in_a_week(min_run_time: Span) -> List<Duration> {
   runs
 }
 
-test "a noisy probe no longer runs the compressor in short bursts" {
-  before = runs_in_a_week(0s)
-  after = runs_in_a_week(3m)
-  expect before.count(run => run < 2m) > before.size / 2
-  expect after.min() == 3m and after.size < before.size
+test "a noisy probe runs the compressor in short bursts, unless it has a minimum run time" {
+  without_minimum = runs_in_a_week(0s)
+  with_minimum = runs_in_a_week(3m)
+  expect without_minimum.count(run => run < 2m) > without_minimum.size / 2
+  expect with_minimum.min() == 3m and with_minimum.size < without_minimum.size
 }

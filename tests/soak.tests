@@ -59,6 +59,9 @@ test "a soak stands still while the beer strays or is unmeasured, and keeps what
 
 test "with a dead cooler, the alarm follows the travel time and the soak waits without limit" {
   var controller = crashing()
+
+  // The band's alarm isn't due until 30 minutes after the travel time. Until then the alarm is for
+  // no change, since the cooler has been on with one reading for over 2 hours.
   for time in [11h + 59m, 12h, 12h + 29m] {
     expect controller.step(at(time), 200).alarm == :no_change
   }
@@ -185,6 +188,9 @@ test "a profile that starts in a soak gets no travel time for it" {
 test "a profile that starts just before a soak gets its travel time, from the first tick" {
   var controller = Controller.new(settings, crash, at(0s), elapsed: 1h - 1us)
   _ = quietly(edit controller, 5h, 150)
+
+  // The cooler has been on with one reading since 5h. The band's alarm would outrank the one for no
+  // change, so getting that shows that the band's isn't due yet.
   for time in [15h - 1us, 15h, 15h + 30m - 1us] {
     expect controller.step(at(time), 150).alarm == :no_change
   }
@@ -211,6 +217,9 @@ test "each soak gets its own travel time" {
   steps: List<Step> = [:soak(200, 1h, 9h), :soak(20, 1h, 2h)]
   var controller = Controller.new(settings, steps, at(0s))
   for time in [0h, 1h, 2h] { _ = quietly(edit controller, time, 200) }
+
+  // The second soak began at 1h, so its travel time ends at 3h. By then the cooler has been on with
+  // one reading for 2 hours, and that's the only alarm until the band's delay is over.
   expect controller.step(at(3h), 200).alarm == :no_change
   expect controller.step(at(3h + 30m), 200).alarm == :too_warm
 }
