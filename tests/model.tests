@@ -1,6 +1,6 @@
 // Compares the controller with a model that counts whole minutes, and looks back through the whole
 // history in place of keeping timers. The numbers are small so that edges and ties are common.
-import fermenter { Controller, Settings, Step }
+import fermenter { Alarm, Controller, Settings, Status, Step }
 
 type Level = Int where 0 <= it <= 12
 type Reading = Int where -2 <= it <= 14
@@ -33,19 +33,17 @@ data Knobs {
   has_deep_sensor: Bool,
 }
 
-// `dated` is this tick's own time, and `minute` is the latest so far. `loads` is how many loads
-// came before it, and `soak` is the one that it reported.
-data Past {
-  dated: Int = 0,
-  minute: Int,
-  reading: Int? = none,
-  is_usable: Bool = false,
-  heater: Bool = false,
-  cooler: Bool = false,
-  is_outside: Bool = false,
-  loads: Int = 0,
-  soak: Int? = none,
-  is_there: Bool = false,
+fn Knobs.settings(self) -> Settings {
+  Settings {
+    sensor_min: if @has_deep_sensor { -30 } else { 0 },
+    sensor_max: 12,
+    min_off_time: @off_minutes * 1m,
+    min_run_time: @run_minutes * 1m,
+    hysteresis: @hysteresis,
+    band: @band,
+    alarm_after: @alarm_minutes * 1m,
+    no_change_after: @no_change_minutes * 1m,
+  }
 }
 
 fn Leg.to(self) -> Level {
@@ -77,15 +75,185 @@ fn as_step(leg: Leg) -> Step {
   }
 }
 
-// The index of the soak that this minute of the profile is in.
-fn soak_at(legs: [Leg], rows: [(Int, Int)], elapsed: Int) -> Int? {
-  index = try rows.get(elapsed)?.0
-  if legs[index].kind is :soak(_) { index } else { none }
+// What the model knows of one tick.
+data Record {
+  // The tick's own time, and the latest that's been given so far.
+  dated: Int = 0,
+  minute: Int = 0,
+  // What the probe answered, and the same if that was within the sensor's range.
+  reading: Int? = none,
+  temperature: Int? = none,
+  // How many loads came before the tick, and the soak that it reported.
+  loads: Int = 0,
+  soak: Int? = none,
+  is_there: Bool = false,
+  heater: Bool = false,
+  cooler: Bool = false,
+  is_outside: Bool = false,
 }
 
+// Whether the beer was measured within `band` of a temperature.
+fn Record.is_near(self, temperature: Int, band: Int) -> Bool {
+  @temperature is some(tenths) and (tenths - temperature).abs() <= band
+}
+
+type Model {
+  knobs: Knobs,
+  legs: List<Leg>,
+  rows: List<(Int, Int)>,
+  // The compressor is taken to have run until start-up.
+  history: List<Record> = [Record { cooler: true }, Record {}],
+  elapsed: Int = 0,
+  loaded_at: Int = 0,
+  loads: Int = 0,
+}
+
+fn Model.latest(self) -> Record { @history[@history.size - 1] }
+
 // The tick after the latest one that matches, or the first tick if none does.
-fn tick_after_last(history: [Past], matches: fn(Past) -> Bool) -> Past? {
-  history.get((history.find_last_where(matches) else -1) + 1)
+fn Model.tick_after_last(self, matches: fn(Record) -> Bool) -> Record? {
+  @history.get((@history.find_last_where(matches) else -1) + 1)
+}
+
+// The profile.
+
+fn Model.step(self) -> Int? { @rows.get(@elapsed)?.0 }
+
+fn Model.setpoint(self) -> Int { @rows.get(@elapsed)?.1 else @legs[@legs.size - 1].to() }
+
+fn Model.soak(self) -> Int? {
+  index = try @step()
+  if @legs[index].kind is :soak(_) { index } else { none }
+}
+
+fn Model.load(edit self, elapsed: Int) {
+  @elapsed = elapsed
+  @loaded_at = elapsed
+  @loads += 1
+}
+
+// Each minute counts unless it's in a soak that the two ticks didn't both find the beer at.
+fn Model.count_minutes(edit self, now: Record) {
+  before = @latest()
+  for _ in before.minute..now.minute {
+    if @soak() is some(index) {
+      was_there = before.soak == index and before.is_there and before.loads == @loads
+      if not (was_there and now.is_near(@legs[index].from, @knobs.band)) { break }
+    }
+
+    @elapsed += 1
+  }
+}
+
+// The relays.
+
+fn Model.is_in_min_run(self, now: Record) -> Bool {
+  tenths = now.temperature else return false
+  same_time = @history[(@history.find_last_where(past => past.dated != now.dated) else -1) + 1..]
+  first = same_time.filter_map(past => past.temperature).first() else tenths
+  has_fallen_over_a_degree = tenths < first - 10
+  not has_fallen_over_a_degree
+    and now.dated >= @latest().minute
+    and @tick_after_last(past => not past.cooler) is some(started)
+    and now.dated - started.dated < @knobs.run_minutes
+}
+
+// Whether the heater and the cooler are on, and how long a call for cooling has to wait.
+fn Model.relays(self, now: Record) -> (Bool, Bool, Duration?) {
+  tenths = now.temperature else return (false, false, none)
+  error = tenths - @setpoint()
+  is_cold = error < -@knobs.hysteresis or (@latest().heater and error < 0)
+  is_warm = error > @knobs.hysteresis or (@latest().cooler and error > 0)
+  wait = match @tick_after_last(past => past.cooler) {
+    some(stop) => stop.minute + @knobs.off_minutes - now.dated
+    none => 0
+  }
+
+  cooler = @is_in_min_run(now) or (is_warm and wait <= 0)
+  (is_cold and not cooler, cooler, if is_warm and wait > 0 { some(wait * 1m) } else { none })
+}
+
+// The alarms.
+
+// The temperature that the beer is on its way from, if it's on its way to a soak.
+fn Model.origin(self, now: Record) -> Int? {
+  index = try now.soak
+  :soak(travel) = @legs[index].kind else return none
+  if @rows[@loaded_at].0 == index { return none }
+  in_soak = @history.filter(past => past.soak == index and past.loads == @loads) + [now]
+  is_on_its_way = now.minute - in_soak[0].minute < travel and not in_soak.any(past => past.is_there)
+  if is_on_its_way { @legs[index - 1].to() } else { none }
+}
+
+fn Model.is_outside(self, now: Record) -> Bool {
+  origin = @origin(now) else return not now.is_there
+  tenths = now.temperature else return true
+  ends = [origin, @setpoint()].sorted()
+  not (ends[0] - @knobs.band <= tenths <= ends[1] + @knobs.band)
+}
+
+// The alarm at the latest tick in the history.
+fn Model.alarm(self) -> Alarm? {
+  now = @latest()
+  left_at = @tick_after_last(past => not past.is_outside)?.minute
+  if left_at is some(since) and now.minute - since >= @knobs.alarm_minutes {
+    tenths = now.temperature else return :no_reading
+    return if tenths > @setpoint() { :too_warm } else { :too_cold }
+  }
+
+  changed_at = try @tick_after_last(past => {
+    has_same_relay_on = (past.heater and now.heater) or (past.cooler and now.cooler)
+    past.reading != now.reading or not has_same_relay_on
+  })?.minute
+
+  if 0 < @knobs.no_change_minutes <= now.minute - changed_at { :no_change } else { none }
+}
+
+// A whole tick.
+
+fn Model.reading_for(self, action: Action) -> Int? {
+  match action {
+    :tick(probe) | :reload(_, probe) => match probe {
+      :silent => none
+      :reads(tenths) => tenths
+      :near(offset) => @setpoint() + offset
+      :frozen => @latest().reading
+      :falls(tenths) => (@latest().reading else @setpoint()) - tenths
+    }
+    :steady => @setpoint()
+  }
+}
+
+// Adds a tick to the history, and returns the status that it should have.
+fn Model.tick(edit self, dated: Int, reading: Int?) -> Status {
+  settings = @knobs.settings()
+  var now = Record { dated, minute: max(dated, @latest().minute), reading, loads: @loads }
+  if reading is some(tenths) and settings.sensor_min <= tenths <= settings.sensor_max {
+    now.temperature = tenths
+  }
+
+  @count_minutes(now)
+  now.soak = @soak()
+  now.is_there = now.is_near(@setpoint(), @knobs.band)
+
+  (heater, cooler, cooling_wait) = @relays(now)
+  now.heater = heater
+  now.cooler = cooler
+  now.is_outside = @is_outside(now)
+  @history.push(now)
+
+  Status {
+    heater,
+    cooler,
+    cooling_wait,
+    temperature: now.temperature,
+    setpoint: @setpoint(),
+    step: @step(),
+    left_in_step: @step().map(index => @rows[@elapsed..].count(row => row.0 == index) * 1m),
+    is_waiting: now.soak is not none and not now.is_there,
+    elapsed: @elapsed * 1m,
+    alarm: @alarm(),
+  }
 }
 
 test "the controller agrees with the model" (
@@ -95,130 +263,18 @@ test "the controller agrees with the model" (
   ticks: List<Tick>,
 ) {
   legs = [first] + rest
-  rows = timetable(legs)
-  last_temperature = legs[legs.size - 1].to()
-  settings = Settings {
-    sensor_min: if knobs.has_deep_sensor { -30 } else { 0 },
-    sensor_max: 12,
-    min_off_time: knobs.off_minutes * 1m,
-    min_run_time: knobs.run_minutes * 1m,
-    hysteresis: knobs.hysteresis,
-    band: knobs.band,
-    alarm_after: knobs.alarm_minutes * 1m,
-    no_change_after: knobs.no_change_minutes * 1m,
-  }
-
   start = Clock.monotonic()
-  var controller = Controller.new(settings, legs.map(as_step), start)
-
-  // The compressor is taken to have run until start-up.
-  var history: List<Past> = [Past { minute: 0, cooler: true }, Past { minute: 0 }]
-  var elapsed = 0, loaded_at = 0, loads = 0
-
+  var controller = Controller.new(knobs.settings(), legs.map(as_step), start)
+  var model = Model { knobs, legs, rows: timetable(legs) }
   for tick in ticks {
-    before = history[history.size - 1]
-    dated = before.minute + tick.minutes_later
-    minute = max(dated, before.minute)
-    if tick.action is :reload(resumed, _) {
-      controller.load(legs.map(as_step), start + before.minute * 1m, resumed * 1m)
-      elapsed = resumed
-      loaded_at = resumed
-      loads += 1
+    minute = model.latest().minute
+    if tick.action is :reload(elapsed, _) {
+      controller.load(legs.map(as_step), start + minute * 1m, elapsed * 1m)
+      model.load(elapsed)
     }
 
-    aim = rows.get(elapsed)?.1 else last_temperature
-    given: Int? = match tick.action {
-      :tick(probe) | :reload(_, probe) => match probe {
-        :silent => none
-        :reads(tenths) => tenths
-        :near(offset) => aim + offset
-        :frozen => before.reading
-        :falls(tenths) => (before.reading else aim) - tenths
-      }
-      :steady => aim
-    }
-
-    status = controller.step(start + dated * 1m, given)
-    reading = given else 99
-    is_usable = settings.sensor_min <= reading <= 12
-
-    // Each minute counts unless it's in a soak that these two ticks didn't both find the beer at.
-    for _ in before.minute..minute {
-      if soak_at(legs, rows, elapsed) is some(index) {
-        was_there = before.soak == index and before.is_there and before.loads == loads
-        if not (was_there and is_usable and (reading - legs[index].from).abs() <= knobs.band) {
-          break
-        }
-      }
-
-      elapsed += 1
-    }
-
-    setpoint = rows.get(elapsed)?.1 else last_temperature
-    step = rows.get(elapsed)?.0
-    expect status.setpoint == setpoint and status.step == step and status.elapsed == elapsed * 1m
-    expect status.left_in_step
-      == step.map(index => rows[elapsed..].count(row => row.0 == index) * 1m)
-
-    error = reading - setpoint
-    soak = soak_at(legs, rows, elapsed)
-    is_there = is_usable and error.abs() <= knobs.band
-    expect status.is_waiting == (soak is not none and not is_there)
-
-    same_time = history[(history.find_last_where(past => past.dated != dated) else -1) + 1..]
-    first_at_this_time = same_time.first_where(past => past.is_usable)?.reading else reading
-    is_kept_on = is_usable
-      and reading >= first_at_this_time - 10
-      and dated >= before.minute
-      and tick_after_last(history, past => not past.cooler) is some(started)
-      and dated - started.dated < knobs.run_minutes
-
-    is_cold = is_usable and (error < -knobs.hysteresis or (before.heater and error < 0))
-    is_warm = is_usable and (error > knobs.hysteresis or (before.cooler and error > 0))
-    wait = match tick_after_last(history, past => past.cooler) {
-      some(stop) => stop.minute + knobs.off_minutes - dated
-      none => 0
-    }
-
-    cooler = is_kept_on or (is_warm and wait <= 0)
-    heater = is_cold and not cooler
-    expect status.heater == heater and status.cooler == cooler
-    expect status.cooling_wait == if is_warm and wait > 0 { some(wait * 1m) } else { none }
-
-    var now = Past {
-      dated,
-      minute,
-      reading: given,
-      is_usable,
-      heater,
-      cooler,
-      is_outside: not is_there,
-      loads,
-      soak,
-      is_there,
-    }
-
-    if soak is some(index) and legs[index].kind is :soak(travel) and rows[loaded_at].0 != index {
-      in_soak = history.filter(past => past.soak == soak and past.loads == loads) + [now]
-      if minute - in_soak[0].minute < travel and not in_soak.any(past => past.is_there) {
-        ends = [legs[index - 1].to(), setpoint].sorted()
-        now.is_outside = not (is_usable and ends[0] - knobs.band <= reading <= ends[1] + knobs.band)
-      }
-    }
-
-    history.push(now)
-    left_at = tick_after_last(history, past => not past.is_outside)?.minute
-    changed_at = tick_after_last(history, past => {
-      past.reading != given or not ((past.heater and heater) or (past.cooler and cooler))
-    })?.minute
-
-    if left_at is some(since) and minute - since >= knobs.alarm_minutes {
-      expect status.alarm
-        == if not is_usable { :no_reading } else if error > 0 { :too_warm } else { :too_cold }
-    } else if changed_at is some(since) and 0 < knobs.no_change_minutes <= minute - since {
-      expect status.alarm == :no_change
-    } else {
-      expect status.alarm is none
-    }
+    dated = minute + tick.minutes_later
+    reading = model.reading_for(tick.action)
+    expect controller.step(start + dated * 1m, reading) == model.tick(dated, reading)
   }
 }
