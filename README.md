@@ -6,7 +6,7 @@ Add it to your program with `stet add FOLDER brew/fermenter`, where FOLDER is th
 ## Stepping a controller
 A `Controller` only computes. Give it the present time and a reading, and set your relays as it says. Temperatures are in tenths of a degree, in whichever scale your probe uses.
 
-```stet
+```stet file=src/stepping.tests
 import brew/fermenter { Controller, Settings, Step }
 
 const settings = Settings { sensor_min: -550, sensor_max: 1250, min_off_time: 5m }
@@ -59,7 +59,7 @@ Short bursts wear a compressor out, and a noisy probe can cause hundreds in a we
 ## Soaks
 Holds and ramps go by the clock. `:soak(temperature, duration, travel_time)` sets the relays as a hold does, but its time only counts while the beer is *there*, which means that the reading is usable and within `band` of that temperature. This cold crash is cold for a full 48 hours, and the beer gets 30 hours to cool:
 
-```stet
+```stet file=src/soaks.tests
 import brew/fermenter { Controller, Settings, Step }
 
 const settings = Settings { sensor_min: -550, sensor_max: 1250, min_off_time: 5m }
@@ -104,7 +104,7 @@ A stuck relay fails every tick, just when the beer is most at risk. So take the 
 
 A Rig reads the clock, so the package's entry in your package.stet needs `may use Clock`. You provide the ports. Here they're files in a folder, in the formats that Linux uses for a DS18B20's temperature and a GPIO pin's value. This program needs `may edit hardware` in its limits:
 
-```stet
+```stet file=src/main.stet
 import brew/fermenter { Settings, Step }
 import cores
 import error
@@ -196,7 +196,7 @@ They cover the Rig's wait for one answer from a provider. After that, a reading 
 ## Testing a profile without hardware
 A test that says `with fermenter` gets a fake probe and relay board, on beer that warms and cools. Time is simulated, so days pass at once. Put this in the .tests file beside the program above:
 
-```stet
+```stet file=src/main.tests
 import brew/fermenter { Probe, Rig }
 import tasks
 

@@ -2,7 +2,7 @@
 # Puts the README's examples in programs that add this package, as a user would, and runs them.
 import tempfile
 
-from support.app import App, profile_test, program, soaks, stepping
+from support.app import App, examples
 
 stuck_relay_test = """
 test "the program logs the alarm while a relay is stuck" with fermenter {
@@ -21,8 +21,7 @@ test "the program logs the alarm while a relay is stuck" with fermenter {
 with tempfile.TemporaryDirectory() as folder:
     app = App(folder)
     imports = "import brew/fermenter { Relays }\nimport system { FakeLog }\n"
-    app.write("stepping.tests", stepping)
-    app.write("soaks.tests", soaks)
-    app.write("main.stet", program)
-    app.write("main.tests", imports + profile_test + stuck_relay_test)
+    for name, source in examples.items():
+        app.write(name, source)
+    app.write("src/main.tests", imports + examples["src/main.tests"] + stuck_relay_test)
     app.stet("test")

@@ -5,7 +5,10 @@ from pathlib import Path
 
 package = Path.cwd()
 readme = (package / "README.md").read_text()
-stepping, soaks, program, profile_test = re.findall(r"```stet\n(.*?)```", readme, re.DOTALL)
+
+# Each example names the file that it goes in, as in "```stet file=src/main.stet".
+examples = dict(re.findall(r"```stet file=(\S+)\n(.*?)```", readme, re.DOTALL))
+assert len(examples) == readme.count("```stet"), "each example needs a file name of its own"
 
 
 class App:
@@ -23,14 +26,14 @@ class App:
         subprocess.run(["stet", *args], cwd=self.folder, check=True)
 
     def write(self, name, text):
-        (self.folder / "src" / name).write_text(text)
+        (self.folder / name).write_text(text)
 
     # Builds the README's program, with each (old, new) text replaced, and returns its path.
     def build(self, name, *changes):
-        source = program
+        source = examples["src/main.stet"]
         for old, new in changes:
             assert source.count(old) == 1, old
             source = source.replace(old, new)
-        self.write("main.stet", source)
+        self.write("src/main.stet", source)
         self.stet("build")
         return (self.folder / "tmp/main").rename(self.folder / name)
