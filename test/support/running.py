@@ -23,24 +23,23 @@ def wait_until(test, seconds, what):
         time.sleep(0.05)
 
 
-# Entering it starts the program on beer that's cold, and waits until the heater is on.
-class Heating:
-    def __init__(self, command, degrees, **options):
+def probe_text(degrees):
+    return f"{round(degrees * 1000)}\n"
+
+
+# Starts the program with these contents in the probe's file, and in each relay's.
+class Run:
+    def __init__(self, command, probe, relay_state="0", **options):
         self.scratch = tempfile.TemporaryDirectory()
         self.folder = Path(self.scratch.name).resolve() / "run"
         (self.folder / "hardware").mkdir(parents=True)
-        self.file("heater").write_text("0")
-        self.file("cooler").write_text("0")
-        self.set_probe(degrees)
+        self.file("heater").write_text(relay_state)
+        self.file("cooler").write_text(relay_state)
+        self.file("probe").write_text(probe)
         options.setdefault("stderr", subprocess.DEVNULL)
         self.process = subprocess.Popen(command, cwd=self.folder, **options)
 
     def __enter__(self):
-        try:
-            wait_until(lambda: self.relays() == {"heater"}, 10, "the heater is on")
-        except AssertionError:
-            self.__exit__()
-            raise
         return self
 
     def __exit__(self, *_):
@@ -53,7 +52,7 @@ class Heating:
 
     def set_probe(self, degrees):
         draft = self.folder / "draft"
-        draft.write_text(f"{round(degrees * 1000)}\n")
+        draft.write_text(probe_text(degrees))
         draft.rename(self.file("probe"))
 
     # The relays that are on. It looks twice, so as not to mix states from either side of a switch.
@@ -68,6 +67,20 @@ class Heating:
         wait_until(lambda: self.process.poll() is not None, slack, "the program has ended")
         assert not self.relays(), f"it ended with {self.relays()} on"
         assert self.process.returncode == 0, f"it ended with {self.process.returncode}"
+
+
+# A run on beer that's cold. Entering it waits until the heater is on.
+class Heating(Run):
+    def __init__(self, command, degrees, **options):
+        super().__init__(command, probe_text(degrees), **options)
+
+    def __enter__(self):
+        try:
+            wait_until(lambda: self.relays() == {"heater"}, 10, "the heater is on")
+        except AssertionError:
+            self.__exit__()
+            raise
+        return self
 
 
 # Runs each (function, arguments…) side by side, since they mostly wait, and fails if any does.
