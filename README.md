@@ -105,76 +105,90 @@ A stuck relay fails every tick, just when the beer is most at risk. So take the 
 A Rig reads the clock, so the package's entry in your package.stet needs `may use Clock`. You provide the ports. Here they're files in a folder, in the formats that Linux uses for a DS18B20's temperature and a GPIO pin's value. This program needs `may edit hardware` in its limits:
 
 ```stet file=src/main.stet
-import brew/fermenter { Settings, Step }
+import brew/fermenter { Probe, Relay, Relays, Rig, Settings, Step }
 import cores
 import error
 import exec { Exec }
 import io
 import net { Net }
-import sockets
+import sockets { SignalQueue }
 import tasks
 
 const settings = Settings { sensor_min: -550, sensor_max: 1250, min_off_time: 5m }
 const ale: List<Step> = [:hold(180, 96h), :ramp(180, 210, 24h), :hold(210, 48h)]
 
-type Hardware {}
-
-Hardware is fermenter.Probe {
-  fn read(self) -> fermenter.Probe.read {
-    contents = cores.without_blocking(() => io.read("hardware/probe")) catch _ { return :failed }
-    thousandths = contents.trim().to_int() else return :failed
-    :tenths(thousandths / 100)
-  }
+fn main() {
+  var rig = Rig.new(settings, ale)
+  log = DroppingLog.open()
+  with Probe, Relays = (Hardware {}) { run_and_switch_off(edit rig, log) }
 }
 
-Hardware is fermenter.Relays {
-  fn set(self, relay: fermenter.Relay, is_on: Bool) -> fermenter.Relays.set {
-    // A write that hangs keeps its lock, so no later command can overtake it.
-    cores.without_blocking(() => {
-      pin = io.open_to_write("hardware/{relay.name}", durable: false)
-      pin.lock()
-      pin.write_at(0, if is_on { "1" } else { "0" })
-    }) catch _ {
-      return :failed
-    }
-
-    :done
-  }
+// Ctrl-Z would suspend the program with a relay on, and `until_signal` can't catch it. So it goes
+// to a queue instead, from before the first tick until the relays are off.
+fn run_and_switch_off(edit rig: Rig, log: DroppingLog) {
+  sockets.receive_signals([:tstp], ctrl_z => {
+    tick_until_signal(edit rig, log, ctrl_z)
+    rig.switch_off()
+  })
 }
 
-// The usual log waits for its reader, which would hold up the ticks. This one never does.
-type DroppingLog { stream: net.ConnId }
-
-DroppingLog is Log {
-  forward record, is_enabled
-
-  fn line(self, line: LogLine) { _ = Net.write_some(@stream, "{line}\n") }
+// These four signals cancel the race, and Ctrl-Z wins it. Either way, the ticks are canceled.
+fn tick_until_signal(edit rig: Rig, log: DroppingLog, ctrl_z: SignalQueue) {
+  _ = sockets.until_signal([:int, :quit, :term, :hup], grace: 10s, () => {
+    tasks.race(() => tick_until_canceled(edit rig, log), () => ctrl_z.next())
+  })
 }
 
-fn tick_and_report(edit rig: fermenter.Rig) {
-  _ = rig.tick() catch fault { Log.line("{fault}") }
-  if rig.last_status?.alarm is some(alarm) { Log.line("alarm: {alarm}") }
-}
-
-fn tick_until_canceled(edit rig: fermenter.Rig, log: DroppingLog) {
+fn tick_until_canceled(edit rig: Rig, log: DroppingLog) {
   while not tasks.is_canceled() {
     with Log = log { tick_and_report(edit rig) }
     _ = tasks.sleep(10s)
   }
 }
 
-fn main() {
-  var rig = fermenter.Rig.new(settings, ale)
-  :ok(stream) = Exec.standard_stream(:error) else fail error.other("can't open the log")
-  with fermenter.Probe, fermenter.Relays = (Hardware {}) {
-    sockets.receive_signals([:tstp], ctrl_z => {
-      _ = sockets.until_signal([:int, :quit, :term, :hup], 10s, () => {
-        tasks.race(() => tick_until_canceled(edit rig, DroppingLog { stream }), () => ctrl_z.next())
-      })
+// A tick that fails still sets `last_status`, so a stuck relay doesn't hide the alarm.
+fn tick_and_report(edit rig: Rig) {
+  _ = rig.tick() catch fault { Log.line("{fault}") }
+  if rig.last_status?.alarm is some(alarm) { Log.line("alarm: {alarm}") }
+}
 
-      rig.switch_off()
-    })
+// A call on a file that hangs would stop the whole program, so each is in `without_blocking`.
+type Hardware {}
+
+Hardware is Probe {
+  fn read(self) -> Probe.read {
+    contents = cores.without_blocking(() => io.read("hardware/probe")) catch _ { return :failed }
+    thousandths = contents.trim().to_int() else return :failed
+    :tenths(thousandths / 100)
   }
+}
+
+Hardware is Relays {
+  fn set(self, relay: Relay, is_on: Bool) -> Relays.set {
+    cores.without_blocking(() => write_pin(relay, is_on)) catch _ { return :failed }
+    :done
+  }
+}
+
+// A write that hangs keeps its lock, so no later command can overtake it.
+fn write_pin(relay: Relay, is_on: Bool) {
+  pin = io.open_to_write("hardware/{relay.name}", durable: false)
+  pin.lock()
+  pin.write_at(0, if is_on { "1" } else { "0" })
+}
+
+// The usual log waits for its reader, which would hold up the ticks. This one never does.
+type DroppingLog { stream: net.ConnId }
+
+fn DroppingLog.open() -> DroppingLog {
+  :ok(stream) = Exec.standard_stream(:error) else fail error.other("can't open the log")
+  DroppingLog { stream }
+}
+
+DroppingLog is Log {
+  forward record, is_enabled
+
+  fn line(self, line: LogLine) { _ = Net.write_some(@stream, "{line}\n") }
 }
 ```
 
@@ -197,9 +211,6 @@ They cover the Rig's wait for one answer from a provider. After that, a reading 
 A test that says `with fermenter` gets a fake probe and relay board, on beer that warms and cools. Time is simulated, so days pass at once. Put this in the .tests file beside the program above:
 
 ```stet file=src/main.tests
-import brew/fermenter { Probe, Rig }
-import tasks
-
 test "the fermenter can keep up with the ale" with fermenter {
   Probe.temperature = 180
   Probe.heating_rate = 10  // tenths an hour

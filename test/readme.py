@@ -20,7 +20,7 @@ test "the program logs the alarm while a relay is stuck" with fermenter {
 
 with tempfile.TemporaryDirectory() as folder:
     app = App(folder)
-    imports = "import brew/fermenter { Relays }\nimport system { FakeLog }\n"
+    imports = "import system { FakeLog }\n"
     for name, source in examples.items():
         app.write(name, source)
     app.write("src/main.tests", imports + examples["src/main.tests"] + stuck_relay_test)
