@@ -1,4 +1,4 @@
-// Times the compressor's minimum run after each start, and its off-time after each stop.
+// Records the compressor's starts and stops, and keeps it off for its off-time after each stop.
 import ./units { Span }
 
 // `stopping` is for a compressor that should be off, until a relay board confirms that it is.
@@ -13,17 +13,6 @@ pub fn Compressor.wait_left(self, now: MonotonicTime, min_off_time: Span) -> Spa
     :stopping => min_off_time
     :stopped_at(stop) => max(min_off_time - (now - stop), 0s)
   }
-}
-
-// Whether it's in its minimum run. If `now` is behind the `latest` time that's been seen, the clock
-// has been wrong, and waiting for it to end the run could freeze the beer.
-pub fn Compressor.must_keep_running(
-  self,
-  now: MonotonicTime,
-  latest: MonotonicTime,
-  min_run_time: Span,
-) -> Bool {
-  self is :running_since(start) and now >= latest and now - start < min_run_time
 }
 
 // Stops at once when cooling isn't wanted, and starts when it's wanted and the wait is over.

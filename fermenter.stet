@@ -10,6 +10,7 @@ must not panic
 
 import ./band
 import ./compressor { Compressor }
+import ./min_run { FirstReading }
 import ./profile
 import ./thermostat
 import ./units
@@ -90,11 +91,6 @@ internal data Trip { from: Tenths, since: MonotonicTime, travel_time: Span }
 // The latest ticks that have all had the same relay on, and the same reading.
 internal data Plateau { relay: Relay, temperature: Tenths, since: MonotonicTime }
 
-internal data Reading { time: MonotonicTime, temperature: Tenths }
-
-// Beer can't cool by more than this in no time, so a larger fall shows that the clock has stuck.
-const max_fall_in_no_time = 10
-
 // It's unique because a copy wouldn't know about the stops that the original went on to make.
 pub unique type Controller {
   pub readonly settings: Settings,
@@ -113,8 +109,7 @@ pub unique type Controller {
   // While the beer is on its way to a soak, the alarm's band is stretched to cover this.
   internal readonly trip: Trip? = none,
   internal readonly plateau: Plateau? = none,
-  // The first usable reading among the latest ticks that have all been given the same time.
-  internal readonly first_reading: Reading? = none,
+  internal readonly first_reading: FirstReading? = none,
 }
   claim @steps.size > 0 and @target == profile.target_at(@steps, @elapsed)
   claim not (@is_heating and @compressor is :running_since(_))
@@ -213,7 +208,7 @@ pub fn Controller.step(edit self, now: MonotonicTime, reading: Int?) -> Status {
     == if old @first_reading is some(first) and first.time == now {
       old @first_reading
     } else if result.temperature is some(temperature) {
-      some(Reading { time: now, temperature })
+      some(FirstReading { time: now, temperature })
     } else {
       none
     }
@@ -347,14 +342,8 @@ pub fn Controller.step(edit self, now: MonotonicTime, reading: Int?) -> Status {
     @trip = none
   }
 
-  is_run_due = @compressor.must_keep_running(now, @time, @settings.min_run_time)
-  is_clock_stuck = @watch_clock(now, temperature)
-  demand: thermostat.Demand = match temperature {
-    none => :idle
-    some(_) if is_run_due and not is_clock_stuck => :cool
-    some(tenths) => thermostat.demand(tenths, target.setpoint, @settings.hysteresis, @running())
-  }
-
+  @first_reading = min_run.first_reading(@first_reading, now, temperature)
+  demand = @demand(now, temperature)
   @is_heating = demand is :heat
   @compressor.switch(demand is :cool, now, @time, @settings.min_off_time)
   wait = @compressor.wait_left(now, @settings.min_off_time)
@@ -398,19 +387,19 @@ fn Controller.is_there(self, temperature: Tenths?) -> Bool {
   @is_soaking() and band.excursion(temperature, setpoint, setpoint, @settings.band) is none
 }
 
-fn Controller.running(self) -> thermostat.Demand {
-  if @is_heating { :heat } else if @compressor.is_running() { :cool } else { :idle }
-}
-
-// Returns whether the beer has fallen too far for `now` to be true. A repeated time isn't enough,
-// since a coarse clock gives those too.
-fn Controller.watch_clock(edit self, now: MonotonicTime, temperature: Tenths?) -> Bool {
-  if @first_reading is some(first) and first.time == now {
-    return temperature is some(tenths) and first.temperature - tenths > max_fall_in_no_time
+// A minimum run outranks the thermostat, but nothing is on without a usable reading.
+fn Controller.demand(self, now: MonotonicTime, temperature: Tenths?) -> thermostat.Demand {
+  tenths = temperature else return :idle
+  run_time = @settings.min_run_time
+  if min_run.keeps_cooler_on(@compressor, run_time, now, @time, @first_reading, tenths) {
+    return :cool
   }
 
-  @first_reading = temperature.map(tenths => Reading { time: now, temperature: tenths })
-  false
+  thermostat.demand(tenths, @target.setpoint, @settings.hysteresis, @running())
+}
+
+fn Controller.running(self) -> thermostat.Demand {
+  if @is_heating { :heat } else if @compressor.is_running() { :cool } else { :idle }
 }
 
 fn Controller.watch_band(edit self, temperature: Tenths?, setpoint: Tenths) -> Alarm? {
