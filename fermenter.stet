@@ -11,6 +11,7 @@ must not panic
 import ./band
 import ./compressor { Compressor }
 import ./min_run { FirstReading }
+import ./no_change { Plateau }
 import ./profile
 import ./thermostat
 import ./units
@@ -22,6 +23,7 @@ pub type Margin = units.Margin
 pub type Span = units.Span
 pub type Step = profile.Step
 pub type Alarm = band.Alarm
+pub type Relay = thermostat.Relay
 
 pub data Settings {
   // The lowest and highest readings that the probe can really measure.
@@ -85,11 +87,12 @@ pub data Status {
   alarm: Alarm?,
 }
 
+spec fn Status.is_on(self, relay: Relay) -> Bool {
+  if relay is :heater { @heater } else { @cooler }
+}
+
 // The beer's way to a soak, from the end temperature of the step before.
 internal data Trip { from: Tenths, since: MonotonicTime, travel_time: Span }
-
-// The latest ticks that have all had the same relay on, and the same reading.
-internal data Plateau { relay: Relay, temperature: Tenths, since: MonotonicTime }
 
 // It's unique because a copy wouldn't know about the stops that the original went on to make.
 pub unique type Controller {
@@ -348,7 +351,8 @@ pub fn Controller.step(edit self, now: MonotonicTime, reading: Int?) -> Status {
   @compressor.switch(demand is :cool, now, @time, @settings.min_off_time)
   wait = @compressor.wait_left(now, @settings.min_off_time)
   band_alarm = @watch_band(temperature, target.setpoint)
-  plateau_alarm = @watch_plateau(temperature)
+  @plateau = no_change.plateau(@plateau, @time, @running(), temperature)
+  is_unchanged = no_change.is_due(@plateau, @time, @settings.no_change_after)
 
   Status {
     heater: @is_heating,
@@ -360,7 +364,7 @@ pub fn Controller.step(edit self, now: MonotonicTime, reading: Int?) -> Status {
     left_in_step: target.left,
     is_waiting,
     elapsed: @elapsed,
-    alarm: band_alarm else plateau_alarm,
+    alarm: band_alarm else if is_unchanged { :no_change } else { none },
   }
 }
 
@@ -398,8 +402,8 @@ fn Controller.demand(self, now: MonotonicTime, temperature: Tenths?) -> thermost
   thermostat.demand(tenths, @target.setpoint, @settings.hysteresis, @running())
 }
 
-fn Controller.running(self) -> thermostat.Demand {
-  if @is_heating { :heat } else if @compressor.is_running() { :cool } else { :idle }
+fn Controller.running(self) -> Relay? {
+  if @is_heating { :heater } else if @compressor.is_running() { :cooler } else { none }
 }
 
 fn Controller.watch_band(edit self, temperature: Tenths?, setpoint: Tenths) -> Alarm? {
@@ -412,25 +416,6 @@ fn Controller.watch_band(edit self, temperature: Tenths?, setpoint: Tenths) -> A
   since = @outside_since else @time
   @outside_since = since
   if @time - since >= @settings.alarm_after { excursion } else { none }
-}
-
-// A probe that has frozen inside the band would otherwise keep a relay on for good, with no alarm.
-fn Controller.watch_plateau(edit self, temperature: Tenths?) -> Alarm? {
-  before = @plateau.take()
-  tenths = try temperature
-  relay: Relay = match @running() {
-    :heat => :heater
-    :cool => :cooler
-    :idle => return none
-  }
-
-  since = match before {
-    some(plateau) if plateau.relay == relay and plateau.temperature == tenths => plateau.since
-    else => @time
-  }
-
-  @plateau = Plateau { relay, temperature: tenths, since }
-  if 0s < @settings.no_change_after <= @time - since { :no_change } else { none }
 }
 
 fn usable_temperature(settings: Settings, reading: Int?) -> Tenths? {

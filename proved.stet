@@ -1,6 +1,7 @@
 // Proves the compressor, alarm and soak rules for a whole run, in terms of what the controller's
 // user sees. Nothing imports this file.
-import ./fermenter { Alarm, Controller, Plateau, Settings, Span, Step, Tenths }
+import ./fermenter { Alarm, Controller, Settings, Span, Step, Tenths }
+import ./no_change { Plateau }
 import ./profile { micros_of }
 
 pub type Event = tick(MonotonicTime, Int?) | load(List<Step>, MonotonicTime, Span)

@@ -6,8 +6,6 @@ part of fermenter
 // interrupts a wait, so a provider has to make its calls on files inside `cores.without_blocking`.
 pub const device_timeout = 5s
 
-pub type Relay = heater | cooler
-
 pub port Probe {
   read() within device_timeout -> tenths(Int) | failed
 }
@@ -290,10 +288,6 @@ fn Rig.send(edit self, relay: Relay, is_on: Bool) -> Bool {
   if Relays.set(relay, is_on) is :done { return true }
   @controller.compressor = :stopping
   false
-}
-
-spec fn Status.is_on(self, relay: Relay) -> Bool {
-  if relay is :heater { @heater } else { @cooler }
 }
 
 spec fn plateau_after_commands(before: Plateau?) -> Plateau? {
