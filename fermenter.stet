@@ -8,7 +8,8 @@ pub module
 must be proved
 must not panic
 
-import ./band
+import ./alarm
+import ./band { Excursion, Trip }
 import ./compressor { Compressor }
 import ./min_run { FirstReading }
 import ./no_change { Plateau }
@@ -22,7 +23,7 @@ pub type Tenths = units.Tenths
 pub type Margin = units.Margin
 pub type Span = units.Span
 pub type Step = profile.Step
-pub type Alarm = band.Alarm
+pub type Alarm = alarm.Alarm
 pub type Relay = thermostat.Relay
 
 pub data Settings {
@@ -91,9 +92,6 @@ spec fn Status.is_on(self, relay: Relay) -> Bool {
   if relay is :heater { @heater } else { @cooler }
 }
 
-// The beer's way to a soak, from the end temperature of the step before.
-internal data Trip { from: Tenths, since: MonotonicTime, travel_time: Span }
-
 // It's unique because a copy wouldn't know about the stops that the original went on to make.
 pub unique type Controller {
   pub readonly settings: Settings,
@@ -105,12 +103,9 @@ pub unique type Controller {
   pub readonly time: MonotonicTime,
   is_heating: Bool = false,
   internal readonly compressor: Compressor,
-  // The first of the latest ticks that have all found the beer outside its band.
-  internal readonly outside_since: MonotonicTime? = none,
   // Whether the latest tick reported a soak and found the beer there, with no load since.
   internal readonly was_there: Bool = false,
-  // While the beer is on its way to a soak, the alarm's band is stretched to cover this.
-  internal readonly trip: Trip? = none,
+  internal readonly band_watch: band.Watch,
   internal readonly plateau: Plateau? = none,
   internal readonly first_reading: FirstReading? = none,
 }
@@ -134,11 +129,11 @@ pub fn Controller.new(
   }
 
   claim if succeeds {
-    result.compressor == :stopped_at(now) and result.outside_since is none
+    result.compressor == :stopped_at(now) and result.band_watch.outside_since is none
   }
 
   claim if succeeds {
-    not result.was_there and result.trip is none and result.plateau is none
+    not result.was_there and result.band_watch.trip is none and result.plateau is none
   }
 
   claim if succeeds { result.first_reading is none }
@@ -152,6 +147,7 @@ pub fn Controller.new(
     target,
     time: now,
     compressor: :stopped_at(now),
+    band_watch: band.Watch.new(),
   }
 }
 
@@ -168,7 +164,7 @@ pub fn Controller.load(edit self, steps: [Step], now: MonotonicTime, elapsed: Sp
     identical(self, old self)
   }
 
-  claim if succeeds { not @was_there and @trip is none }
+  claim if succeeds { not @was_there and @band_watch.trip is none }
   claim differs_only_in_profile(self, old self)
 
   check_profile(@settings, steps)
@@ -177,7 +173,7 @@ pub fn Controller.load(edit self, steps: [Step], now: MonotonicTime, elapsed: Sp
   @target = profile.target_at(steps, elapsed)
   @time = max(now, @time)
   @was_there = false
-  @trip = none
+  @band_watch.end_trip()
 }
 
 // Runs one tick. `reading` is in tenths of a degree, or none if the probe didn't answer. A time
@@ -274,11 +270,11 @@ pub fn Controller.step(edit self, now: MonotonicTime, reading: Int?) -> Status {
 
   // The beer is on its way from the tick that runs into a soak, until it's there or out of time.
   claim if not result.is_waiting {
-    @trip is none
+    @band_watch.trip is none
   } else if result.step == (old @target).step {
-    @trip
-      == if old @trip is some(trip) and @time - trip.since < trip.travel_time {
-        old @trip
+    @band_watch.trip
+      == if old @band_watch.trip is some(trip) and @time - trip.since < trip.travel_time {
+        old @band_watch.trip
       } else {
         none
       }
@@ -286,7 +282,7 @@ pub fn Controller.step(edit self, now: MonotonicTime, reading: Int?) -> Status {
     result.step is some(i)
       and i > 0
       and @steps[i] is :soak(_, _, travel_time)
-      and @trip
+      and @band_watch.trip
         == if travel_time > 0s {
           some(Trip { from: profile.ends_at(@steps[i - 1]), since: @time, travel_time })
         } else {
@@ -310,10 +306,15 @@ pub fn Controller.step(edit self, now: MonotonicTime, reading: Int?) -> Status {
   }
 
   // The alarm is on just when the beer has been outside its band, or on a plateau, for long enough.
-  claim @outside_since
-    == if @excursion_in(result) is none { none } else { some((old @outside_since) else @time) }
-  claim if @outside_since is some(since) and @time - since >= @settings.alarm_after {
-    result.alarm == @excursion_in(result)
+  claim @band_watch.outside_since
+    == if @excursion_in(result) is none {
+      none
+    } else {
+      some((old @band_watch.outside_since) else @time)
+    }
+
+  claim if @band_watch.outside_since is some(since) and @time - since >= @settings.alarm_after {
+    result.alarm == @excursion_in(result).map(outside => alarm_for(outside))
   } else if @plateau is some(plateau) and 0s < @settings.no_change_after <= @time - plateau.since {
     result.alarm == :no_change
   } else {
@@ -341,16 +342,15 @@ pub fn Controller.step(edit self, now: MonotonicTime, reading: Int?) -> Status {
   target = @target
   @was_there = @is_there(temperature)
   is_waiting = @is_soaking() and not @was_there
-  if not is_waiting or (@trip is some(trip) and @time - trip.since >= trip.travel_time) {
-    @trip = none
-  }
+  if not is_waiting { @band_watch.end_trip() }
 
   @first_reading = min_run.first_reading(@first_reading, now, temperature)
   demand = @demand(now, temperature)
   @is_heating = demand is :heat
   @compressor.switch(demand is :cool, now, @time, @settings.min_off_time)
   wait = @compressor.wait_left(now, @settings.min_off_time)
-  band_alarm = @watch_band(temperature, target.setpoint)
+  excursion =
+    @band_watch.check(@time, temperature, target.setpoint, @settings.band, @settings.alarm_after)
   @plateau = no_change.plateau(@plateau, @time, @running(), temperature)
   is_unchanged = no_change.is_due(@plateau, @time, @settings.no_change_after)
 
@@ -364,7 +364,7 @@ pub fn Controller.step(edit self, now: MonotonicTime, reading: Int?) -> Status {
     left_in_step: target.left,
     is_waiting,
     elapsed: @elapsed,
-    alarm: band_alarm else if is_unchanged { :no_change } else { none },
+    alarm: alarm.most_urgent(excursion, is_unchanged),
   }
 }
 
@@ -377,7 +377,11 @@ fn Controller.count(edit self, time: Span) {
       and @target.step is some(index)
       and before < index
       and @steps[index] is :soak(_, _, travel_time) {
-    @trip = Trip { from: @steps[index - 1].end_temperature(), since: @time, travel_time }
+    @band_watch.begin_trip(Trip {
+      from: @steps[index - 1].end_temperature(),
+      since: @time,
+      travel_time,
+    })
   }
 }
 
@@ -404,18 +408,6 @@ fn Controller.demand(self, now: MonotonicTime, temperature: Tenths?) -> thermost
 
 fn Controller.running(self) -> Relay? {
   if @is_heating { :heater } else if @compressor.is_running() { :cooler } else { none }
-}
-
-fn Controller.watch_band(edit self, temperature: Tenths?, setpoint: Tenths) -> Alarm? {
-  from = @trip?.from else setpoint
-  excursion = band.excursion(temperature, from, setpoint, @settings.band) else {
-    @outside_since = none
-    return none
-  }
-
-  since = @outside_since else @time
-  @outside_since = since
-  if @time - since >= @settings.alarm_after { excursion } else { none }
 }
 
 fn usable_temperature(settings: Settings, reading: Int?) -> Tenths? {
@@ -471,9 +463,17 @@ spec fn can_measure(settings: Settings, step: Step) -> Bool {
 }
 
 // How a status's reading is outside the alarm's band, which is stretched during a trip.
-spec fn Controller.excursion_in(self, status: Status) -> Alarm? {
-  from = if @trip is some(trip) { trip.from } else { status.setpoint }
+spec fn Controller.excursion_in(self, status: Status) -> Excursion? {
+  from = if @band_watch.trip is some(trip) { trip.from } else { status.setpoint }
   band.excursion(status.temperature, from, status.setpoint, @settings.band)
+}
+
+spec fn alarm_for(excursion: Excursion) -> Alarm {
+  match excursion {
+    :too_warm => :too_warm
+    :too_cold => :too_cold
+    :no_reading => :no_reading
+  }
 }
 
 spec fn is_near(temperature: Tenths?, setpoint: Int, margin: Int) -> Bool {
@@ -489,8 +489,8 @@ spec fn differs_only_in_profile(a: Controller, b: Controller) -> Bool {
     target: a.target,
     time: a.time,
     was_there: a.was_there,
-    trip: a.trip,
-  })
+    band_watch: a.band_watch,
+  }) and a.band_watch.outside_since == b.band_watch.outside_since
 }
 
 spec fn has_rested(before: Compressor, now: MonotonicTime, min_off_time: Span) -> Bool {

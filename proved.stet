@@ -256,15 +256,15 @@ pub fn watch(
     }
 
     invariant if approach is some(way) and controller.time - way.since < way.travel_time {
-      controller.trip is some(trip)
+      controller.band_watch.trip is some(trip)
         and trip.from == way.from
         and trip.since == way.since
         and trip.travel_time == way.travel_time
     } else {
-      controller.trip is none
+      controller.band_watch.trip is none
     }
 
-    invariant controller.outside_since
+    invariant controller.band_watch.outside_since
       == if first < checks.size { some(checks[first].time) } else { none }
 
     invariant every check in checks { not (check.heater and check.cooler) }

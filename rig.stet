@@ -65,11 +65,11 @@ pub fn Rig.new(settings: Settings, steps: [Step], elapsed: Span = 0s) -> Rig fai
   }
 
   claim if succeeds {
-    not result.controller.is_heating and result.controller.outside_since is none
+    not result.controller.is_heating and result.controller.band_watch.outside_since is none
   }
 
   claim if succeeds {
-    not result.controller.was_there and result.controller.trip is none
+    not result.controller.was_there and result.controller.band_watch.trip is none
   }
 
   claim if succeeds {
@@ -94,7 +94,7 @@ pub fn Rig.load(edit self, steps: [Step], elapsed: Span = 0s) fails BadProfile u
       and @controller.steps == steps
       and @controller.elapsed == elapsed
       and not @controller.was_there
-      and @controller.trip is none
+      and @controller.band_watch.trip is none
   } else {
     identical(self, old self)
   }
