@@ -18,7 +18,7 @@ import ./profile
 import ./thermostat
 import ./units
 
-part controller, refusal, rig
+part controller, controller_rules, refusal, rig
 
 pub type Tenths = units.Tenths
 pub type Margin = units.Margin
