@@ -32,20 +32,9 @@ pub fn Controller.new(
   elapsed: Span = 0s,
 ) -> Controller fails BadProfile {
   claim succeeds == can_follow(settings, steps)
-  claim if succeeds { result.settings == settings and result.steps == steps }
   claim if succeeds {
-    result.elapsed == elapsed and result.time == now and not result.is_heating
+    is_fresh(result, settings, steps, now, elapsed) and result.compressor == :stopped_at(now)
   }
-
-  claim if succeeds {
-    result.compressor == :stopped_at(now) and result.band_watch.outside_since is none
-  }
-
-  claim if succeeds {
-    not result.was_there and result.band_watch.trip is none and result.plateau is none
-  }
-
-  claim if succeeds { result.first_reading is none }
 
   check_profile(settings, steps)
   target = profile.target_at(steps, elapsed)

@@ -6,6 +6,27 @@ part of fermenter
 // In tenths. It's how far the beer may fall at one time before the clock counts as stuck.
 const one_degree = 10
 
+// Whether a controller is `elapsed` into this profile at `now`, and remembers no tick. It leaves
+// out the compressor, which a Rig starts differently.
+spec fn is_fresh(
+  controller: Controller,
+  settings: Settings,
+  steps: [Step],
+  now: MonotonicTime,
+  elapsed: Span,
+) -> Bool {
+  controller.settings == settings
+    and controller.steps == steps
+    and controller.time == now
+    and controller.elapsed == elapsed
+    and not controller.is_heating
+    and not controller.was_there
+    and controller.band_watch.outside_since is none
+    and controller.band_watch.trip is none
+    and controller.plateau is none
+    and controller.first_reading is none
+}
+
 // Whether two controllers are the same, apart from the profile and their place in it.
 spec fn differs_only_in_profile(a: Controller, b: Controller) -> Bool {
   a.band_watch.outside_since == b.band_watch.outside_since and identical(a, Controller {

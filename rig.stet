@@ -52,31 +52,12 @@ pub unique type Rig {
 pub fn Rig.new(settings: Settings, steps: [Step], elapsed: Span = 0s) -> Rig fails BadProfile
     uses Clock {
   claim succeeds == can_follow(settings, steps)
-  claim if succeeds { result.controller.compressor is :stopping }
-  claim if succeeds {
-    result.controller.settings == settings and result.controller.steps == steps
-  }
-
-  // The profile is `elapsed` in as of this call, with no heating or alarm under way.
   claim if succeeds {
     last Clock.monotonic returned now
-      and result.controller.time == now
-      and result.controller.elapsed == elapsed
+      and is_fresh(result.controller, settings, steps, now, elapsed)
+      and result.controller.compressor is :stopping
+      and result.last_status is none
   }
-
-  claim if succeeds {
-    not result.controller.is_heating and result.controller.band_watch.outside_since is none
-  }
-
-  claim if succeeds {
-    not result.controller.was_there and result.controller.band_watch.trip is none
-  }
-
-  claim if succeeds {
-    result.controller.plateau is none and result.controller.first_reading is none
-  }
-
-  claim if succeeds { result.last_status is none }
 
   var controller = Controller.new(settings, steps, Clock.monotonic(), elapsed)
   controller.compressor = :stopping
