@@ -1,10 +1,16 @@
 // Records the compressor's starts and stops, and keeps it off for its off-time after each stop.
 import ./units { Span }
 
-// `stopping` is for a compressor that should be off, until a relay board confirms that it is.
+// `stopping` is for a compressor that may be running, whatever it was last told. Its off-time only
+// starts once a relay board confirms that it's off. Only a Rig uses it, in three cases: an earlier
+// program may have left the cooler on, a step has just decided to stop it, or the board has missed
+// a command, and so may have reset with it on.
 pub type Compressor = running_since(MonotonicTime) | stopping | stopped_at(MonotonicTime)
 
 pub fn Compressor.is_running(self) -> Bool { self is :running_since(_) }
+
+// Keeps the compressor from starting until a stop has been confirmed, and has had its off-time.
+pub fn Compressor.await_stop(edit self) { self = :stopping }
 
 // How much longer a call for cooling would have to wait.
 pub fn Compressor.wait_left(self, now: MonotonicTime, min_off_time: Span) -> Span {

@@ -60,7 +60,7 @@ pub fn Rig.new(settings: Settings, steps: [Step], elapsed: Span = 0s) -> Rig fai
   }
 
   var controller = Controller.new(settings, steps, Clock.monotonic(), elapsed)
-  controller.compressor = :stopping
+  controller.compressor.await_stop()
   Rig { controller }
 }
 
@@ -182,14 +182,17 @@ pub fn Rig.tick(edit self) -> Status fails RelayFault uses Probe, Relays, Clock 
   was_running = @controller.compressor.is_running()
   status = @controller.step(Clock.monotonic(), reading)
   @last_status = status
-  if was_running and not status.cooler { @controller.compressor = :stopping }
+
+  // The step dates a stop from the tick, but the compressor runs on until the board acts. Keeping
+  // that time would let a slow board shorten the off-time.
+  if was_running and not status.cooler { @controller.compressor.await_stop() }
 
   is_confirmed = if status.heater {
-    @stop_cooler() and @switch_on(:heater)
+    @stop(:cooler) and @start(:heater)
   } else if status.cooler {
-    @send(:heater, false) and @switch_on(:cooler)
+    @stop(:heater) and @start(:cooler)
   } else {
-    @send(:heater, false) and @stop_cooler()
+    @stop(:heater) and @stop(:cooler)
   }
 
   if is_confirmed { return status }
@@ -233,31 +236,27 @@ pub fn Rig.switch_off(edit self) fails RelayFault uses Relays, Clock {
   if not (is_first_off and is_second_off) { fail :may_be_on }
 }
 
-fn Rig.switch_on(edit self, relay: Relay) -> Bool {
+fn Rig.start(edit self, relay: Relay) -> Bool {
   @last_on = relay
   @send(relay, true)
 }
 
-// A relay that doesn't confirm may be stuck on, so its count toward `:no_change` carries on.
+// This is the only way that a relay is switched off. One that doesn't confirm may be stuck on, so
+// its count toward `:no_change` carries on.
 fn Rig.stop(edit self, relay: Relay) -> Bool {
-  is_off = if relay is :cooler { @stop_cooler() } else { @send(:heater, false) }
-  if is_off and @controller.plateau?.relay == relay { @controller.plateau = none }
-  is_off
-}
-
-// The compressor may run until the board answers, so its off-time is counted from then.
-fn Rig.stop_cooler(edit self) -> Bool {
+  // The compressor may run until the board answers, so its off-time is counted from then.
   claim before Clock.monotonic { Relays.set(:cooler, false) returned :done }
   claim if not result {
     @controller.compressor is :stopping
-  } else if old @controller.compressor is :stopped_at(_) {
+  } else if relay is :heater or old @controller.compressor is :stopped_at(_) {
     @controller.compressor == old @controller.compressor
   } else {
     last Clock.monotonic returned now and @controller.compressor == :stopped_at(now)
   }
 
-  if not @send(:cooler, false) { return false }
-  if @controller.compressor is not :stopped_at(_) {
+  if not @send(relay, false) { return false }
+  if @controller.plateau?.relay == relay { @controller.plateau = none }
+  if relay is :cooler and @controller.compressor is not :stopped_at(_) {
     @controller.compressor = :stopped_at(Clock.monotonic())
   }
 
@@ -267,7 +266,7 @@ fn Rig.stop_cooler(edit self) -> Bool {
 // A board that misses a command may have reset with the cooler on, however long it had been off.
 fn Rig.send(edit self, relay: Relay, is_on: Bool) -> Bool {
   if Relays.set(relay, is_on) is :done { return true }
-  @controller.compressor = :stopping
+  @controller.compressor.await_stop()
   false
 }
 
