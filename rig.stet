@@ -293,9 +293,9 @@ spec fn tracks_cooler(was: Compressor, now: Compressor) -> Bool {
     }
     // A stop is timed after the board has confirmed it, and after any command to start or that was
     // missed.
-    :stopped_at(stop) => (now == was or confirmed_stop_before(stop))
+    :stopped_at(stop) => (now == was or follows_confirmed_stop(stop))
       and after Relays.set(relay, is_on) returned answer {
-        if (relay is :cooler and is_on) or answer is not :done { confirmed_stop_before(stop) }
+        if (relay is :cooler and is_on) or answer is not :done { follows_confirmed_stop(stop) }
       }
   }
 }
@@ -304,9 +304,11 @@ spec fn has_missed_a_command() -> Bool {
   any Relays.set returned answer { answer is not :done }
 }
 
-// Whether the board confirmed that the cooler was off, and the clock read `time` after that.
-spec fn confirmed_stop_before(time: MonotonicTime) -> Bool {
-  not after Relays.set(relay, is_on) returned :done {
-    not (relay is :cooler and not is_on and Clock.monotonic returned time)
-  }
+// Whether the board confirmed that the cooler was off, and the clock read `time` after each such
+// answer.
+spec fn follows_confirmed_stop(time: MonotonicTime) -> Bool {
+  Relays.set(:cooler, false) returned :done
+    and after Relays.set(relay, is_on) returned :done {
+      if relay is :cooler and not is_on { Clock.monotonic returned time }
+    }
 }
