@@ -242,8 +242,8 @@ fn Rig.start(edit self, relay: Relay) -> Bool {
 }
 
 // This is the only way that a relay is switched off. One that doesn't confirm may be stuck on, so
-// its count toward `:no_change` carries on.
-fn Rig.stop(edit self, relay: Relay) -> Bool {
+// its count toward `:no_change` carries on. It's inline since each tick's call names its relay.
+inline fn Rig.stop(edit self, relay: Relay) -> Bool {
   // The compressor may run until the board answers, so its off-time is counted from then.
   claim before Clock.monotonic { Relays.set(:cooler, false) returned :done }
   claim if not result {
