@@ -28,7 +28,6 @@
 ### A Rig
 - Its off-time first counts from its first confirmed command to stop the cooler, in case an earlier program left it on.
 - It sends both relays their state at every tick, even if nothing has changed.
-- After it's switched off or misses a command, heating and cooling only start again beyond the hysteresis.
 - `switch_off` begins with the relay that was last switched on, so that the other can't hold it up. If neither has been, it begins with the heater.
 - If `switch_off` has the cooler confirmed off and then misses the heater's command, the off-time only starts at the next tick or `switch_off`.
 

@@ -10,6 +10,9 @@ readme = (package / "README.md").read_text()
 examples = dict(re.findall(r"```stet file=(\S+)\n(.*?)```", readme, re.DOTALL))
 assert len(examples) == readme.count("```stet"), "each example needs a file name of its own"
 
+# Each list of commands has a name, as in "```sh name=setup".
+commands = dict(re.findall(r"```sh name=(\S+)\n(.*?)```", readme, re.DOTALL))
+
 
 class App:
     def __init__(self, folder):
@@ -17,7 +20,7 @@ class App:
         self.stet("new", ".", "tool", "empty")
         self.stet("add", str(package), "brew/fermenter")
 
-        # These are the two grants that the README asks for.
+        # The README's program needs these two grants.
         limits = self.folder / "package.stet"
         granted = limits.read_text().replace("may run nothing", "may edit hardware")
         limits.write_text(granted + "  may use Clock\n")
