@@ -125,6 +125,7 @@ pub fn alarms_come_when_due(
           latest
         }
 
+        // This links the plateau that the controller keeps to the ticks that the claim is about.
         proof stall_is_a_long_plateau(settings, ticks, steady, controller.plateau)
         prove every at in 0..latest {
           is_stalled(settings, ticks, at) == is_stalled(settings, earlier, at)
